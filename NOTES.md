@@ -3,7 +3,7 @@
 ## Open questions about the spec
 - **Which schemes does the old module have?** The spec only says "several". It has four: Luhn, modulus 11, weights 7-3-1 and Verhoeff.
 - **What is the bug?** The old module drops leading zeros before it calculates. That changes nothing in Luhn or modulus 11, but gives other check digits in 7-3-1 and Verhoeff.
-- **What is "that exact number"?** Its scheme and its digits after cleaning, leading zeros included. So an exception for `00127` also covers `00-127`, which the old module couldn't tell from it, but not `0127`.
+- **What is "that exact number"?** Its scheme and its digits after cleaning, leading zeros included. So an exception for `0123` also covers `01-23`, which the old module couldn't tell from it, but not `00123`.
 - **Should the counts of mistakes include the exceptions?** They don't, since the spec counts them "from those tables". A slip that happens to give a listed number is accepted and isn't counted.
 
 ## Rules that must always hold

@@ -1,0 +1,33 @@
+// These tests call the real C code.
+
+fn clean(text: Str) -> Digits? { Legacy.clean(copy text.bytes) }
+
+fn accepts(scheme: Scheme, text: Str) -> Bool { Legacy.accepts(scheme, copy text.bytes) }
+
+test "cleaning drops separators, reads look-alike letters and keeps leading zeros" {
+  expect clean(" 00-12.3/4\t5 ") == "0012345"
+  expect clean("OoIl") == "0011"
+  expect clean(each("", " - ", "12x3", "+12", "1é2", "１２")) is none
+}
+
+test "published examples are accepted, and with no other check digit" {
+  (scheme, body, check_digit) = each(
+    (Scheme.luhn, "7992-7398-71", 3),
+    (Scheme.mod11, "8601.11.1794", 7),
+    (Scheme.weighted731, "520727", 3),
+    (Scheme.verhoeff, "236", 3),
+    (Scheme.verhoeff, "142857", 0),
+  )
+  for digit in 0..10 {
+    expect accepts(scheme, "{body}{digit}") == (digit == check_digit)
+  }
+}
+
+test "a number needs a body and a check digit" {
+  expect not accepts(each(Scheme.all), each("", "0", "0x0"))
+}
+
+test "the bug: a leading zero doesn't move the weights" {
+  expect accepts(:weighted731, "0123")      // 1×7 + 2×3 = 13
+  expect not accepts(:weighted731, "0125")  // 0×7 + 1×3 + 2×1 = 5, which is right
+}
