@@ -4,3 +4,18 @@ pub type Scheme = luhn | mod11 | weighted731 | verhoeff
 
 // A number after cleaning. It's kept as text, because its leading zeros are part of it.
 pub type Digits = Text where it.size > 0 and it.bytes.all(byte => byte.is_digit()), "must be digits"
+
+pub type Digit = Int where 0 <= it <= 9
+
+pub fn digit_at(digits: Digits, at: Size) -> Digit {
+  require at < digits.size
+
+  Int(digits[at] - '0')
+}
+
+// The same digits under another scheme are another number.
+pub data Number { scheme: Scheme, digits: Digits }
+
+pub Number is Shown {
+  fn text(self) -> Text { "{@scheme.name} {@digits}" }
+}

@@ -1,0 +1,66 @@
+import ./legacy { Legacy }
+import ./numbers { Digit }
+
+fn new_accepts(scheme: Scheme, digits: Str) -> Bool { is_valid(Number { scheme, digits }) }
+
+fn old_accepts(scheme: Scheme, digits: Str) -> Bool { Legacy.accepts(scheme, copy digits.bytes) }
+
+fn text_of(digits: [Digit]) -> Text { digits.map(digit => "{digit}").join("") }
+
+test "published examples are accepted, and with no other check digit" {
+  (scheme, body, check_digit) = each(
+    (Scheme.luhn, "7992739871", 3),
+    (Scheme.mod11, "8601111794", 7),
+    (Scheme.weighted731, "520727", 3),
+    (Scheme.verhoeff, "236", 3),
+    (Scheme.verhoeff, "142857", 0),
+  )
+  for digit in 0..10 {
+    expect new_accepts(scheme, "{body}{digit}") == (digit == check_digit)
+  }
+}
+
+expect not new_accepts(each(Scheme.all), "0")
+
+// The old module gets these wrong, so they were worked out by hand.
+test "a leading zero counts as a digit" {
+  expect new_accepts(:weighted731, "0125") and not new_accepts(:weighted731, "0123")
+  expect new_accepts(:verhoeff, "04") and not new_accepts(:verhoeff, "00")
+  expect new_accepts(:verhoeff, "02366") and not new_accepts(:verhoeff, "02363")
+}
+
+test "old and new agree on every number of up to four digits with no leading zero" {
+  scheme = each(Scheme.all)
+  for n in 1..10_000 {
+    expect new_accepts(scheme, "{n}") == old_accepts(scheme, "{n}")
+  }
+}
+
+// Nine places reach every row of every table, and go round the longest cycle.
+test "old and new agree on every digit in every place" {
+  scheme = each(Scheme.all)
+  for zeros in 0..=9 {
+    for digit in 0..10 {
+      for last in 0..10 {
+        for number in ["1{digit}{"0".repeat(zeros)}{last}", "1{"0".repeat(zeros)}{digit}{last}"] {
+          expect new_accepts(scheme, number) == old_accepts(scheme, number)
+        }
+      }
+    }
+  }
+}
+
+test "old and new differ only by the bug" (scheme: Scheme, first: Digit, rest: List<Digit>) {
+  if first == 0 and scheme is :weighted731 | :verhoeff { return }
+
+  for last in 0..10 {
+    number = "{first}{text_of(rest)}{last}"
+    expect new_accepts(scheme, number) == old_accepts(scheme, number)
+  }
+}
+
+// Three zeros in front move no weight in 7-3-1, so the old module can judge those too.
+test "7-3-1 with a whole cycle of leading zeros" (body: List<Digit>, last: Digit) {
+  number = "0001{text_of(body)}{last}"
+  expect new_accepts(:weighted731, number) == old_accepts(:weighted731, number)
+}

@@ -1,0 +1,55 @@
+// The one routine that calculates every scheme's check digit, from that scheme's table.
+//
+// It reads a number's body from left to right, starting in state 0. Each digit leaves a remainder,
+// which depends on its place, and each remainder leads to a new state. The last state gives the
+// check digit.
+import ./numbers { Digit, Digits, digit_at }
+
+pub type State = Size
+pub type End = left | right
+
+pub data Table {
+  // The end of the body at which the first row of remainders applies. The rows then repeat.
+  counted_from: End,
+  remainders: List<[Size; 10]>,    // by row, and then by digit
+  transitions: List<List<State>>,  // by remainder, and then by state
+  check_digits: List<Digit>,       // by state
+}
+  where remainders.size > 0
+    and check_digits.size > 0
+    and every row in remainders {
+      every remainder in row { remainder < transitions.size }
+    }
+    and every row in transitions {
+      row.size == check_digits.size and every state in row { state < check_digits.size }
+    }
+
+pub fn Table.state_count(self) -> Size { @check_digits.size }
+
+// Returns the state after reading the digit at index `at` of a body.
+pub fn Table.step(self, state: State, digit: Digit, at: Size, body_size: Size) -> State {
+  require state < @state_count() and at < body_size
+  claim result < @state_count()
+
+  place = match @counted_from {
+    :left => at
+    :right => body_size - 1 - at
+  }
+
+  @transitions[@remainders[place % @remainders.size][digit]][state]
+}
+
+// Returns the check digit for the body that is the first `body_size` of these digits.
+pub fn Table.check_digit(self, digits: Digits, body_size: Size) -> Digit {
+  require body_size <= digits.size
+
+  var state: State = 0
+  for at in 0..body_size { state = @step(state, digit_at(digits, at), at, body_size) }
+  @check_digits[state]
+}
+
+// A lone digit has no body, so it isn't accepted.
+pub fn Table.accepts(self, digits: Digits) -> Bool {
+  last = digits.size - 1
+  last > 0 and @check_digit(digits, last) == digit_at(digits, last)
+}
