@@ -1,0 +1,39 @@
+// The input's lines, each of which is a scheme's name and then a number, such as "luhn 00-18".
+import ./legacy { Legacy, Typed }
+import ./numbers { Number, Scheme }
+
+const blank = ascii_set(" \t")
+
+pub data Entry { line_number: Int, scheme: Scheme, typed: Typed }
+
+pub table Problem | message: Str {
+  unknown_scheme  | "expected luhn, mod11, weighted731 or verhoeff, and then a number"
+  zero_byte       | "the line has a zero byte in it"
+}
+
+pub data BadLine { line_number: Int, problem: Problem }
+
+// Returns none for a blank line. The number is left as it was typed, for the old module to clean.
+pub fn parse(line: [u8], line_number: Int) -> Entry? {
+  start = line.skip(0, blank)
+  if start == line.size { return none }
+
+  rest = line[start..]
+  name_size = rest.find_in(blank) else rest.size
+  scheme = Scheme.all.first_where(scheme => scheme.name.bytes == rest[..name_size])
+    else fail BadLine { line_number, problem: :unknown_scheme }
+  typed = Typed.of(copy rest[name_size..]) else fail BadLine { line_number, problem: :zero_byte }
+  Entry { line_number, scheme, typed }
+}
+
+// Cleans the number with the old module. Returns none if it isn't a number.
+pub fn Entry.number(self) -> Number? {
+  Number { scheme: @scheme, digits: try Legacy.clean(@typed) }
+}
+
+// Returns the cleaned number, if the old module accepts it.
+pub fn Entry.accepted_by_old_module(self) -> Number? {
+  if not Legacy.accepts(@scheme, @typed) { return none }
+
+  @number() else panic("the old module cleans a number before it accepts it")
+}

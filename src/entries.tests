@@ -1,0 +1,29 @@
+fn entry(scheme: Scheme, typed: Str) -> Entry {
+  Entry { line_number: 7, scheme, typed: copy typed.bytes }
+}
+
+expect parse("luhn 00-18", 7) == entry(:luhn, " 00-18")
+expect parse(" \tmod11\t1 9 ", 7) == entry(:mod11, "\t1 9 ")
+expect parse("verhoeff", 7) == entry(:verhoeff, "")
+expect parse(each("", " \t "), 7) is none
+
+expect parse(each("18", "Luhn 18", "luhn18"), 7) fails BadLine {
+  line_number: 7,
+  problem: :unknown_scheme,
+}
+
+expect parse("luhn 18\09", 7) fails BadLine { line_number: 7, problem: :zero_byte }
+
+expect entry(:luhn, " O0-l9").number() == Number { scheme: :luhn, digits: "0019" }
+expect entry(:luhn, " O0-l8").accepted_by_old_module() == Number { scheme: :luhn, digits: "0018" }
+expect entry(:luhn, each("0019", "x18")).accepted_by_old_module() is none
+
+test "any bytes may follow a scheme's name" (scheme: Scheme, typed: List<u8>) {
+  line = concat([scheme.name, " ", typed])
+  if typed.has(0) {
+    expect parse(line, 1) fails BadLine { problem: :zero_byte, .. }
+  } else {
+    parsed = parse(line, 1) else panic("the line isn't blank")
+    expect parsed.accepted_by_old_module() is none or parsed.number() is not none
+  }
+}
