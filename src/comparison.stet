@@ -45,7 +45,7 @@ pub fn compare(issued: [Entry]) -> Comparison {
       continue
     }
 
-    outcome = outcome_of(number, entry.accepted_by_old_module() is not none)
+    outcome = outcome_of(number, entry.passes_old_module())
     totals.increment(outcome)
     if outcome.differs {
       report.add("line {entry.line_number}: {number}: {outcome.description}\n")

@@ -31,9 +31,18 @@ pub fn Entry.number(self) -> Number? {
   Number { scheme: @scheme, digits: try Legacy.clean(@typed) }
 }
 
-// Returns the cleaned number, if the old module accepts it.
-pub fn Entry.accepted_by_old_module(self) -> Number? {
-  if not Legacy.accepts(@scheme, @typed) { return none }
+pub fn Entry.passes_old_module(self) -> Bool { Legacy.accepts(@scheme, @typed) }
 
-  @number() else panic("the old module cleans a number before it accepts it")
+// Returns the numbers that the old module accepts, as it cleans them.
+pub fn accepted_by_old_module(issued: [Entry]) -> List<Number> {
+  var accepted = List<Number>()
+  for entry in issued {
+    if entry.passes_old_module() {
+      accepted.push(
+        entry.number() else panic("the old module cleans a number before it accepts it")
+      )
+    }
+  }
+
+  accepted
 }

@@ -15,8 +15,9 @@ expect parse(each("18", "Luhn 18", "luhn18"), 7) fails BadLine {
 expect parse("luhn 18\09", 7) fails BadLine { line_number: 7, problem: :zero_byte }
 
 expect entry(:luhn, " O0-l9").number() == Number { scheme: :luhn, digits: "0019" }
-expect entry(:luhn, " O0-l8").accepted_by_old_module() == Number { scheme: :luhn, digits: "0018" }
-expect entry(:luhn, each("0019", "x18")).accepted_by_old_module() is none
+
+expect accepted_by_old_module([entry(:luhn, "0019"), entry(:luhn, " O0-l8"), entry(:luhn, "x18")])
+  == [Number { scheme: :luhn, digits: "0018" }]
 
 test "any bytes may follow a scheme's name" (scheme: Scheme, typed: List<u8>) {
   line = concat([scheme.name, " ", typed])
@@ -24,6 +25,6 @@ test "any bytes may follow a scheme's name" (scheme: Scheme, typed: List<u8>) {
     expect parse(line, 1) fails BadLine { problem: :zero_byte, .. }
   } else {
     parsed = parse(line, 1) else panic("the line isn't blank")
-    expect parsed.accepted_by_old_module() is none or parsed.number() is not none
+    expect not parsed.passes_old_module() or parsed.number() is not none
   }
 }

@@ -4,11 +4,13 @@ import io
 import system
 import ./comparison
 import ./entries { BadLine, Entry }
+import ./exceptions { Exceptions }
 
 // Replaces the old check digit module with tables. Each line of a file of numbers is a scheme
 // (luhn, mod11, weighted731 or verhoeff) and then a number. For standard input, name the file "-".
 type Command =
-  | compare(issued: cli.FileOrDash)  // list the numbers on which old and new disagree
+  | compare(issued: cli.FileOrDash)     // list the numbers on which old and new disagree
+  | exceptions(issued: cli.FileOrDash)  // print the exception list for the issued numbers
 
 Command is cli.Cli
 
@@ -43,9 +45,20 @@ fn compare(issued: [Entry]) -> u8 {
   if outcome.has_differences { 1 } else { 0 }
 }
 
+fn list_exceptions(issued: [Entry]) -> u8 {
+  accepted = entries.accepted_by_old_module(issued)
+  list = Exceptions.needed_for(accepted)
+  print(list.to_json())
+  io.print_error(
+    "{issued.size} issued, {accepted.size} accepted by the old module, {list.size()} listed"
+  )
+  0
+}
+
 fn run(command: Command) -> u8 {
   match command {
     :compare(issued) => compare(read_entries(issued))
+    :exceptions(issued) => list_exceptions(read_entries(issued))
   }
 }
 

@@ -11,6 +11,21 @@ const issued = """
   luhn none
   """
 
+const exception_list = """
+  \{
+    "exceptions": [
+      \{
+        "scheme": "weighted731",
+        "digits": "0123"
+      },
+      \{
+        "scheme": "verhoeff",
+        "digits": "02363"
+      }
+    ]
+  }
+  """
+
 fn with_tool(scene: fn()) {
   scenarios.run(main, autostart: false, files: [("issued", issued)], scene)
 }
@@ -47,12 +62,22 @@ test "compare exits with 0 if old and new agree" with scenarios {
   })
 }
 
-test "input that can't be read gives no result" with scenarios {
+test "exceptions lists the numbers that only the old module accepts" with scenarios {
   with_tool(() => {
-    expect run_command("compare x") == failure("\"x\": no such file or folder")
-    expect run_command("compare -", input: "weighted731 0123\nisbn 12")
+    expect run_command("exceptions issued") == CommandResult {
+      stdout: "{exception_list}\n",
+      stderr: "6 issued, 3 accepted by the old module, 2 listed\n",
+    }
+  })
+}
+
+test "input that can't be read gives no result" with scenarios {
+  command = each("compare", "exceptions")
+  with_tool(() => {
+    expect run_command("{command} x") == failure("\"x\": no such file or folder")
+    expect run_command("{command} -", input: "weighted731 0123\nisbn 12")
       == failure("line 2: expected luhn, mod11, weighted731 or verhoeff, and then a number")
-    expect run_command("compare -", input: "luhn 18\0")
+    expect run_command("{command} -", input: "luhn 18\0")
       == failure("line 1: the line has a zero byte in it")
   })
 }

@@ -1,4 +1,5 @@
 // What a customer number is made of.
+import json { Json }
 
 pub type Scheme = luhn | mod11 | weighted731 | verhoeff
 
@@ -15,6 +16,8 @@ pub fn digit_at(digits: Digits, at: Size) -> Digit {
 
 // The same digits under another scheme are another number.
 pub data Number { scheme: Scheme, digits: Digits }
+
+pub Number is Json
 
 pub Number is Shown {
   fn text(self) -> Text { "{@scheme.name} {@digits}" }

@@ -1,0 +1,47 @@
+// The list of issued numbers that pass only because of the old module's bug.
+import json { Json }
+import ./numbers { Number }
+import ./schemes { is_valid }
+
+pub type Exceptions { pub readonly exceptions: Set<Number> }
+
+// The list is JSON so that a file that was cut short is refused. With a number on each line, it
+// would lose some numbers and could list the start of another.
+pub Exceptions is Json { is_saved = true }
+
+pub type Verdict = valid | excepted | refused
+
+pub fn Exceptions.size(self) -> Size { @exceptions.size }
+
+pub fn Exceptions.verdict(self, number: Number) -> Verdict {
+  claim (result is :valid) == is_valid(number)
+
+  // An exception covers only that exact number.
+  claim (result is :excepted)
+    == (not is_valid(number) and any listed in @exceptions {
+      listed.scheme == number.scheme and listed.digits == number.digits
+    })
+
+  if is_valid(number) { :valid } else if @exceptions.has(number) { :excepted } else { :refused }
+}
+
+// `accepted` has the issued numbers that the old module accepts.
+pub fn Exceptions.needed_for(accepted: [Number]) -> Exceptions {
+  claim every number: Number {
+    result.exceptions.has(number) == (accepted.has(number) and not is_valid(number))
+  }
+
+  // No customer is locked out, and no wrong number gets in unless it was already in use.
+  claim every number in accepted { result.verdict(number) is not :refused }
+  claim every number: Number {
+    if result.verdict(number) is not :refused { is_valid(number) or accepted.has(number) }
+  }
+
+  Exceptions { exceptions: Set.of(accepted.filter(number => not is_valid(number))) }
+}
+
+pub fn Exceptions.to_json(self) -> Text {
+  claim json.means_as_saved(result, self)
+
+  "{json.pretty(json.encode(self))}\n"
+}
