@@ -9,7 +9,13 @@ pub type Exceptions { pub readonly exceptions: Set<Number> }
 // would lose some numbers and could list the start of another.
 pub Exceptions is Json { is_saved = true }
 
-pub type Verdict = valid | excepted | refused
+pub table Verdict | description: Str {
+  valid           | "accepted"
+  excepted        | "accepted by exception"
+  refused         | "refused"
+}
+
+pub fn Exceptions.empty() -> Exceptions { Exceptions { exceptions: Set() } }
 
 pub fn Exceptions.size(self) -> Size { @exceptions.size }
 
@@ -44,4 +50,11 @@ pub fn Exceptions.to_json(self) -> Text {
   claim json.means_as_saved(result, self)
 
   "{json.pretty(json.encode(self))}\n"
+}
+
+pub fn Exceptions.from_json(source: [u8]) -> Exceptions { json.decode_saved<Exceptions>(source) }
+
+// Saving a list and reading it back loses no exception and adds none.
+pub proof fn list_reads_back(list: Exceptions) {
+  claim Exceptions.from_json(list.to_json()).exceptions == list.exceptions
 }

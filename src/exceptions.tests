@@ -28,3 +28,16 @@ test "every number of four digits that the old module accepts is still accepted"
   expect accepted.size == 1000
   expect accepted.all(issued => list.verdict(issued) is not :refused)
 }
+
+test "a list that's cut short is refused" {
+  whole = Exceptions.needed_for([number(:verhoeff, "00"), number(:weighted731, "0123")]).to_json()
+  for size in 0..whole.trim().size {
+    expect Exceptions.from_json(whole[..size]) fails json.Error { .. }
+  }
+}
+
+test "a list can't hold a pattern, or a number that has lost its zeros by losing its quotes" {
+  digits = each(`"012*"`, `""`, `"01-23"`, "123")
+  source = `{"exceptions":[{"scheme":"weighted731","digits":` + digits + "}]}"
+  expect Exceptions.from_json(source) fails json.Error { path: "exceptions[0].digits", .. }
+}

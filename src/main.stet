@@ -2,6 +2,7 @@
 import cli
 import io
 import system
+import ./checking
 import ./comparison
 import ./entries { BadLine, Entry }
 import ./exceptions { Exceptions }
@@ -9,10 +10,16 @@ import ./exceptions { Exceptions }
 // Replaces the old check digit module with tables. Each line of a file of numbers is a scheme
 // (luhn, mod11, weighted731 or verhoeff) and then a number. For standard input, name the file "-".
 type Command =
-  | compare(issued: cli.FileOrDash)     // list the numbers on which old and new disagree
-  | exceptions(issued: cli.FileOrDash)  // print the exception list for the issued numbers
+  | compare(issued: cli.FileOrDash)               // list the numbers on which old and new disagree
+  | exceptions(issued: cli.FileOrDash)            // print the exception list for the issued numbers
+  | check(numbers: cli.FileOrDash, CheckOptions)  // accept or refuse each number
+
+data CheckOptions {
+  exceptions: cli.File?,  // a list from the exceptions command
+}
 
 Command is cli.Cli
+CheckOptions is cli.Cli { exceptions as "-e --exceptions LIST" }
 
 // The ways that a run can fail. Each one holds the message for the user.
 type Failure = bad_input(Text) | write_failed(Text)
@@ -31,6 +38,14 @@ fn read_entries(file: cli.FileOrDash) -> List<Entry> {
   }
 
   all
+}
+
+fn read_exceptions(file: cli.File?) -> Exceptions {
+  named = file else return Exceptions.empty()
+  source = io.read(named.path()) catch e { fail Failure.bad_input("{e}") }
+  Exceptions.from_json(source) catch e {
+    fail Failure.bad_input("{named} isn't an exception list: {e}")
+  }
 }
 
 fn print(text: Str) {
@@ -55,10 +70,17 @@ fn list_exceptions(issued: [Entry]) -> u8 {
   0
 }
 
+fn check(numbers: [Entry], list: Exceptions) -> u8 {
+  outcome = checking.check_all(numbers, list)
+  print(outcome.report)
+  if outcome.has_refusals { 1 } else { 0 }
+}
+
 fn run(command: Command) -> u8 {
   match command {
     :compare(issued) => compare(read_entries(issued))
     :exceptions(issued) => list_exceptions(read_entries(issued))
+    :check(numbers, options) => check(read_entries(numbers), read_exceptions(options.exceptions))
   }
 }
 

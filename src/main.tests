@@ -27,7 +27,12 @@ const exception_list = """
   """
 
 fn with_tool(scene: fn()) {
-  scenarios.run(main, autostart: false, files: [("issued", issued)], scene)
+  scenarios.run(
+    main,
+    autostart: false,
+    files: [("issued", issued), ("list", exception_list)],
+    scene,
+  )
 }
 
 fn lines(texts: [Str]) -> Text { texts.map(text => "{text}\n").join("") }
@@ -71,8 +76,44 @@ test "exceptions lists the numbers that only the old module accepts" with scenar
   })
 }
 
+test "check accepts a number by its table or by an exception" with scenarios {
+  with_tool(() => {
+    expect run_command("check issued --exceptions list") == CommandResult {
+      exit_code: 1,
+      stdout: lines([
+        "line 1: luhn 79927398713: accepted",
+        "line 2: weighted731 0123: accepted by exception",
+        "line 3: weighted731 0125: accepted",
+        "line 5: verhoeff 02363: accepted by exception",
+        "line 6: mod11 86011117940: refused",
+        "line 7: refused, since it isn't a number",
+      ]),
+    }
+  })
+}
+
+test "an exception needs its list, and covers only its own number" with scenarios {
+  with_tool(() => {
+    expect run_command("check - -e list", input: "weighted731 O.l.2.3")
+      == CommandResult { stdout: "line 1: weighted731 0123: accepted by exception\n" }
+    expect run_command("check -", input: "weighted731 0123")
+      == CommandResult { exit_code: 1, stdout: "line 1: weighted731 0123: refused\n" }
+    expect run_command("check - -e list", input: "weighted731 00123")
+      == CommandResult { exit_code: 1, stdout: "line 1: weighted731 00123: refused\n" }
+    expect run_command("check - -e list", input: "luhn x").exit_code == 1
+  })
+}
+
+test "a missing or damaged list isn't taken for an empty one" with scenarios {
+  with_tool(() => {
+    expect run_command("check issued -e x") == failure("\"x\": no such file or folder")
+    expect run_command("check issued -e issued")
+      == failure("issued isn't an exception list: must be JSON, but has a syntax error at byte 0")
+  })
+}
+
 test "input that can't be read gives no result" with scenarios {
-  command = each("compare", "exceptions")
+  command = each("compare", "exceptions", "check")
   with_tool(() => {
     expect run_command("{command} x") == failure("\"x\": no such file or folder")
     expect run_command("{command} -", input: "weighted731 0123\nisbn 12")
