@@ -1,0 +1,93 @@
+// Typing mistakes, and the pairs of numbers that show one going undetected.
+import ./numbers { Digit, Digits, Number, Scheme, digit_at }
+import ./schemes { is_valid }
+
+pub type Kind = substitution | swap
+
+// A substitution types `typed` where the digit at index `at` should be `meant`. So does a swap,
+// which also types `meant` where the next digit should be `typed`.
+pub data Mistake { kind: Kind, at: Size, meant: Digit, typed: Digit } where meant != typed
+
+// The fields are read-only so that `Demonstration.of` is the only way to make one.
+pub type Demonstration {
+  pub readonly scheme: Scheme,
+  pub readonly mistake: Mistake,
+  pub readonly meant: Digits,
+  pub readonly typed: Digits,
+}
+  claim is_valid(Number { scheme: @scheme, digits: @meant })
+  claim is_valid(Number { scheme: @scheme, digits: @typed })
+  claim differ_by(@mistake, @meant, @typed)
+
+spec fn differ_by(mistake: Mistake, meant: [u8], typed: [u8]) -> Bool {
+  at = mistake.at
+  last = if mistake.kind is :swap { at + 1 } else { at }
+  meant.size == typed.size
+    and last < meant.size
+    and meant[at] == '0' + mistake.meant
+    and typed[at] == '0' + mistake.typed
+    and meant[at] != typed[at]
+    and (mistake.kind is :substitution or (typed[at] == meant[last] and typed[last] == meant[at]))
+    and every i in 0..meant.size { at <= i <= last or meant[i] == typed[i] }
+}
+
+pub fn Mistake.meant_digits(self) -> Digits {
+  match @kind {
+    :substitution => "{@meant}"
+    :swap => "{@meant}{@typed}"
+  }
+}
+
+pub fn Mistake.typed_digits(self) -> Digits {
+  match @kind {
+    :substitution => "{@typed}"
+    :swap => "{@typed}{@meant}"
+  }
+}
+
+// Returns none unless both numbers are valid, and the mistake turns the first into the second.
+pub fn Demonstration.of(
+  scheme: Scheme,
+  mistake: Mistake,
+  meant: Digits,
+  typed: Digits,
+) -> Demonstration? {
+  claim (result is not none)
+    == (is_valid(Number { scheme, digits: meant })
+      and is_valid(Number { scheme, digits: typed })
+      and differ_by(mistake, meant, typed))
+  claim if result is some(shown) {
+    shown.scheme == scheme
+      and shown.mistake == mistake
+      and shown.meant == meant
+      and shown.typed == typed
+  }
+
+  if not mistake.turns(meant, typed) { return none }
+  if not is_valid(Number { scheme, digits: meant }) { return none }
+  if not is_valid(Number { scheme, digits: typed }) { return none }
+  Demonstration { scheme, mistake, meant, typed }
+}
+
+fn Mistake.turns(self, meant: Digits, typed: Digits) -> Bool {
+  claim result == differ_by(self, meant, typed)
+
+  last = if @kind is :swap { @at + 1 } else { @at }
+  if meant.size != typed.size or last >= meant.size { return false }
+
+  for i in 0..meant.size {
+    was = digit_at(meant, i)
+    now = digit_at(typed, i)
+    fits = if i == @at {
+      was == @meant and now == @typed
+    } else if i == last {
+      was == @typed and now == @meant
+    } else {
+      was == now
+    }
+
+    if not fits { return false }
+  }
+
+  true
+}
