@@ -45,6 +45,27 @@ pub fn Mistake.typed_digits(self) -> Digits {
   }
 }
 
+// Returns what is typed when this mistake is made in a number that has its meant digits.
+pub fn Mistake.made_in(self, number: Digits) -> Digits {
+  typed = @typed_digits()
+  "{number[..@at]}{typed}{number[@at + typed.size..]}"
+}
+
+// Returns every mistake of this kind for numbers of this length, from left to right.
+pub fn all_of(kind: Kind, length: Size) -> List<Mistake> {
+  places = if kind is :swap { length - 1 } else { length }
+  var all = List<Mistake>()
+  for at in 0..places {
+    for meant in 0..10 {
+      for typed in 0..10 {
+        if meant != typed { all.push(Mistake { kind, at, meant, typed }) }
+      }
+    }
+  }
+
+  all
+}
+
 // Returns none unless both numbers are valid, and the mistake turns the first into the second.
 pub fn Demonstration.of(
   scheme: Scheme,
