@@ -4,8 +4,11 @@ import io
 import system
 import ./checking
 import ./comparison
+import ./counting { Length }
 import ./entries { BadLine, Entry }
 import ./exceptions { Exceptions }
+import ./numbers { Scheme }
+import ./tally_report
 
 // Replaces the old check digit module with tables. Each line of a file of numbers is a scheme
 // (luhn, mod11, weighted731 or verhoeff) and then a number. For standard input, name the file "-".
@@ -13,13 +16,20 @@ type Command =
   | compare(issued: cli.FileOrDash)               // list the numbers on which old and new disagree
   | exceptions(issued: cli.FileOrDash)            // print the exception list for the issued numbers
   | check(numbers: cli.FileOrDash, CheckOptions)  // accept or refuse each number
+  | mistakes(MistakesOptions)                     // count the typing mistakes that a scheme misses
 
 data CheckOptions {
   exceptions: cli.File?,  // a list from the exceptions command
 }
 
+data MistakesOptions {
+  scheme: Scheme,
+  length: Length,  // how many digits a number has, with its check digit
+}
+
 Command is cli.Cli
 CheckOptions is cli.Cli { exceptions as "-e --exceptions LIST" }
+MistakesOptions is cli.Cli { scheme as "SCHEME", length as "LENGTH" }
 
 // The ways that a run can fail. Each one holds the message for the user.
 type Failure = bad_input(Text) | write_failed(Text)
@@ -76,11 +86,17 @@ fn check(numbers: [Entry], list: Exceptions) -> u8 {
   if outcome.has_refusals { 1 } else { 0 }
 }
 
+fn count_mistakes(options: MistakesOptions) -> u8 {
+  print(tally_report.text_of(counting.count(options.scheme, options.length)))
+  0
+}
+
 fn run(command: Command) -> u8 {
   match command {
     :compare(issued) => compare(read_entries(issued))
     :exceptions(issued) => list_exceptions(read_entries(issued))
     :check(numbers, options) => check(read_entries(numbers), read_exceptions(options.exceptions))
+    :mistakes(options) => count_mistakes(options)
   }
 }
 

@@ -112,6 +112,43 @@ test "a missing or damaged list isn't taken for an empty one" with scenarios {
   })
 }
 
+test "mistakes prints the counts, and two numbers for each undetected mistake" with scenarios {
+  with_tool(() => {
+    expect run_command("mistakes luhn 3") == CommandResult {
+      stdout: lines([
+        "substitutions: 2,700 possible, 2,700 caught, 0 undetected",
+        "neighbor swaps: 180 possible, 176 caught, 4 undetected",
+        "  at digit 1, 09 typed as 90, in 1 number: 091 -> 901",
+        "  at digit 1, 90 typed as 09, in 1 number: 901 -> 091",
+        "  at digit 2, 09 typed as 90, in 1 number: 109 -> 190",
+        "  at digit 2, 90 typed as 09, in 1 number: 190 -> 109",
+      ]),
+    }
+  })
+}
+
+test "check accepts both numbers of every pair that mistakes prints" with scenarios {
+  scheme = each("luhn", "mod11", "weighted731")
+  with_tool(() => {
+    var input = ""
+    for line in run_command("mistakes {scheme} 12").stdout.lines() {
+      if line.words().list() is [.., meant, "->", typed] {
+        expect meant != typed and meant.size == 12 and typed.size == 12
+        input.add("{scheme} {meant}\n{scheme} {typed}\n")
+      }
+    }
+
+    expect input != "" and run_command("check -", input: input).exit_code == 0
+  })
+}
+
+test "mistakes needs a scheme and room for a check digit" with scenarios {
+  with_tool(() => {
+    result = run_command(each("mistakes luhn 1", "mistakes luhn -3", "mistakes isbn 10"))
+    expect result.exit_code == 2 and result.stdout == ""
+  })
+}
+
 test "input that can't be read gives no result" with scenarios {
   command = each("compare", "exceptions", "check")
   with_tool(() => {
