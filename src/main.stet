@@ -8,6 +8,7 @@ import ./counting { Length }
 import ./entries { BadLine, Entry }
 import ./exceptions { Exceptions }
 import ./numbers { Scheme }
+import ./schemes
 import ./tally_report
 
 // Replaces the old check digit module with tables. Each line of a file of numbers is a scheme
@@ -16,6 +17,7 @@ type Command =
   | compare(issued: cli.FileOrDash)               // list the numbers on which old and new disagree
   | exceptions(issued: cli.FileOrDash)            // print the exception list for the issued numbers
   | check(numbers: cli.FileOrDash, CheckOptions)  // accept or refuse each number
+  | complete(bodies: cli.FileOrDash)              // add a check digit to each new number
   | mistakes(MistakesOptions)                     // count the typing mistakes that a scheme misses
 
 data CheckOptions {
@@ -86,6 +88,17 @@ fn check(numbers: [Entry], list: Exceptions) -> u8 {
   if outcome.has_refusals { 1 } else { 0 }
 }
 
+fn complete(bodies: [Entry]) -> u8 {
+  var output = ""
+  for entry in bodies {
+    body = entry.number() else fail Failure.bad_input("line {entry.line_number}: it isn't a number")
+    output.add("{schemes.complete(body)}\n")
+  }
+
+  print(output)
+  0
+}
+
 fn count_mistakes(options: MistakesOptions) -> u8 {
   print(tally_report.text_of(counting.count(options.scheme, options.length)))
   0
@@ -96,6 +109,7 @@ fn run(command: Command) -> u8 {
     :compare(issued) => compare(read_entries(issued))
     :exceptions(issued) => list_exceptions(read_entries(issued))
     :check(numbers, options) => check(read_entries(numbers), read_exceptions(options.exceptions))
+    :complete(bodies) => complete(read_entries(bodies))
     :mistakes(options) => count_mistakes(options)
   }
 }

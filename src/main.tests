@@ -112,6 +112,15 @@ test "a missing or damaged list isn't taken for an empty one" with scenarios {
   })
 }
 
+test "complete adds the table's check digit to each cleaned body" with scenarios {
+  with_tool(() => {
+    expect run_command("complete -", input: "weighted731 O1-2\nluhn 7992739871\n")
+      == CommandResult { stdout: lines(["weighted731 0125", "luhn 79927398713"]) }
+    expect run_command("complete -", input: "luhn 1\nluhn x")
+      == failure("line 2: it isn't a number")
+  })
+}
+
 test "mistakes prints the counts, and two numbers for each undetected mistake" with scenarios {
   with_tool(() => {
     expect run_command("mistakes luhn 3") == CommandResult {
@@ -150,7 +159,7 @@ test "mistakes needs a scheme and room for a check digit" with scenarios {
 }
 
 test "input that can't be read gives no result" with scenarios {
-  command = each("compare", "exceptions", "check")
+  command = each("compare", "exceptions", "check", "complete")
   with_tool(() => {
     expect run_command("{command} x") == failure("\"x\": no such file or folder")
     expect run_command("{command} -", input: "weighted731 0123\nisbn 12")

@@ -84,3 +84,11 @@ pub fn table_of(scheme: Scheme) -> read Table {
 
 // Whether the new scheme accepts the number, without the help of an exception.
 pub fn is_valid(number: Number) -> Bool { table_of(number.scheme).accepts(number.digits) }
+
+// Returns the number that the new scheme issues for this body.
+pub fn complete(body: Number) -> Number {
+  claim is_valid(result) and result.scheme == body.scheme
+  claim result.digits.size == body.digits.size + 1 and result.digits.starts_with(body.digits)
+
+  Number { scheme: body.scheme, digits: table_of(body.scheme).complete(body.digits) }
+}

@@ -64,3 +64,6 @@ test "7-3-1 with a whole cycle of leading zeros" (body: List<Digit>, last: Digit
   number = "0001{text_of(body)}{last}"
   expect new_accepts(:weighted731, number) == old_accepts(:weighted731, number)
 }
+
+expect complete(Number { scheme: :verhoeff, digits: "0236" }).digits == "02366"
+expect complete(Number { scheme: :mod11, digits: "6" }).digits == "60"

@@ -39,12 +39,26 @@ pub fn Table.step(self, state: State, digit: Digit, at: Size, body_size: Size) -
   @transitions[@remainders[place % @remainders.size][digit]][state]
 }
 
+// The state after the first `count` digits.
+pub spec fn Table.state_after(self, digits: [u8], count: Int, body_size: Size) -> State {
+  claim result < @state_count()
+
+  if not (0 < count <= min(digits.size, body_size) and digits[count - 1].is_digit()) { return 0 }
+  @step(@state_after(digits, count - 1, body_size), digits[count - 1] - '0', count - 1, body_size)
+}
+
 // Returns the check digit for the body that is the first `body_size` of these digits.
 pub fn Table.check_digit(self, digits: Digits, body_size: Size) -> Digit {
   require body_size <= digits.size
+  claim result == @check_digits[@state_after(digits, body_size, body_size)]
 
   var state: State = 0
-  for at in 0..body_size { state = @step(state, digit_at(digits, at), at, body_size) }
+  for at in 0..body_size {
+    invariant state == @state_after(digits, at, body_size)
+
+    state = @step(state, digit_at(digits, at), at, body_size)
+  }
+
   @check_digits[state]
 }
 
@@ -52,4 +66,22 @@ pub fn Table.check_digit(self, digits: Digits, body_size: Size) -> Digit {
 pub fn Table.accepts(self, digits: Digits) -> Bool {
   last = digits.size - 1
   last > 0 and @check_digit(digits, last) == digit_at(digits, last)
+}
+
+// Returns the body with its check digit after it.
+pub fn Table.complete(self, body: Digits) -> Digits {
+  claim result.size == body.size + 1 and result.starts_with(body)
+  claim @accepts(result)
+
+  var number: Text = body
+  number.push(u8('0' + @check_digit(body, body.size)))
+  proof later_digits_are_ignored(self, body, number, body.size)
+  number
+}
+
+proof fn later_digits_are_ignored(table: Table, body: [u8], number: [u8], count: Size) {
+  require number.starts_with(body) and count <= body.size and body.size <= 1 << 48
+  claim table.state_after(number, count, body.size) == table.state_after(body, count, body.size)
+
+  if count > 0 { later_digits_are_ignored(table, body, number, count - 1) }
 }
