@@ -33,10 +33,39 @@ pub fn Entry.number(self) -> Number? {
 
 pub fn Entry.passes_old_module(self) -> Bool { Legacy.accepts(@scheme, @typed) }
 
+spec fn was_refused(entry: Entry) -> Bool {
+  Legacy.accepts(entry.scheme, entry.typed) returned false
+}
+
+spec fn was_accepted_as(entry: Entry, number: Number) -> Bool {
+  number.scheme == entry.scheme
+    and Legacy.accepts(entry.scheme, entry.typed) returned true
+    and any Legacy.clean(typed) returned some(digits) {
+      typed == entry.typed and digits == number.digits
+    }
+}
+
 // Returns the numbers that the old module accepts, as it cleans them.
 pub fn accepted_by_old_module(issued: [Entry]) -> List<Number> {
+  // It asks about every entry, and returns just the numbers for which the answer was yes.
+  claim every entry in issued {
+    was_refused(entry) or any number in result { was_accepted_as(entry, number) }
+  }
+
+  claim every number in result {
+    any entry in issued { was_accepted_as(entry, number) }
+  }
+
   var accepted = List<Number>()
-  for entry in issued {
+  for at, entry in issued {
+    invariant every done in issued[..at] {
+      was_refused(done) or any number in accepted { was_accepted_as(done, number) }
+    }
+
+    invariant every number in accepted {
+      any done in issued { was_accepted_as(done, number) }
+    }
+
     if entry.passes_old_module() {
       accepted.push(
         entry.number() else panic("the old module cleans a number before it accepts it")

@@ -1,6 +1,7 @@
 // The command line: reads the files, runs a command and chooses the exit code.
 import cli
 import io
+import json
 import system
 import ./checking
 import ./comparison
@@ -73,6 +74,16 @@ fn compare(issued: [Entry]) -> u8 {
 }
 
 fn list_exceptions(issued: [Entry]) -> u8 {
+  // What's printed is a list under which every number that the old module accepted is accepted.
+  claim if succeeds {
+    io.printed() is some(printed) and any list: Exceptions {
+      json.means_as_saved(printed, list)
+        and any entries.accepted_by_old_module(asked) returned accepted {
+          asked == issued and every number in accepted { list.verdict(number) is not :refused }
+        }
+    }
+  }
+
   accepted = entries.accepted_by_old_module(issued)
   list = Exceptions.needed_for(accepted)
   print(list.to_json())
