@@ -67,3 +67,56 @@ test "7-3-1 with a whole cycle of leading zeros" (body: List<Digit>, last: Digit
 
 expect complete(Number { scheme: :verhoeff, digits: "0236" }).digits == "02366"
 expect complete(Number { scheme: :mod11, digits: "6" }).digits == "60"
+
+// The schemes as they're published, with no tables. Unlike the old module, these can judge a number
+// with leading zeros.
+fn passes_formula(scheme: Scheme, body: [Digit], last: Digit) -> Bool {
+  var sum = 0, product = Symmetry.of(last)
+  for at, digit in reverse body {
+    place = body.size - at  // The digit beside the check digit is in place 1.
+    match scheme {
+      :luhn => sum += if place % 2 == 1 { digit * 2 / 10 + digit * 2 % 10 } else { digit }
+      :mod11 => sum += digit * (2 + (place - 1) % 6)
+      :weighted731 => sum += digit * [7, 3, 1][at % 3]
+      :verhoeff => product = product.times(Symmetry.of(shuffled(digit, place)))
+    }
+  }
+
+  match scheme {
+    :luhn => (sum + last) % 10 == 0
+    :mod11 => last == (11 - sum % 11) % 11 % 10
+    :weighted731 => last == sum % 10
+    :verhoeff => product == Symmetry.of(0)
+  }
+}
+
+// A symmetry of a pentagon, which takes corner x to sign × x + turn.
+data Symmetry { sign: Int, turn: Int }
+
+fn Symmetry.of(digit: Int) -> Symmetry {
+  Symmetry { sign: if digit < 5 { 1 } else { -1 }, turn: digit % 5 }
+}
+
+fn Symmetry.times(self, other: Symmetry) -> Symmetry {
+  Symmetry { sign: @sign * other.sign, turn: (@turn + @sign * other.turn).floor_mod(5) }
+}
+
+// Verhoeff's permutation is (0 1 5 8 9 4 2 7)(3 6).
+fn shuffled(digit: Digit, times: Int) -> Int {
+  cycle: List<Int> = if digit is 3 | 6 { [3, 6] } else { [0, 1, 5, 8, 9, 4, 2, 7] }
+  start = cycle.find(digit) else panic("every digit is in a cycle")
+  cycle[(start + times) % cycle.size]
+}
+
+test "the tables give what the published formulas do" (
+  scheme: Scheme,
+  first: Digit,
+  rest: List<Digit>,
+) {
+  for zeros in 0..=8 {
+    body = List.filled(zeros, Digit(0)) + [first] + rest
+    for last in 0..10 {
+      expect new_accepts(scheme, "{text_of(body)}{last}") == passes_formula(scheme, body, last)
+    }
+  }
+}

@@ -1,0 +1,30 @@
+#!/bin/sh
+# Runs a whole changeover of a million numbers through the built program, $PROGRAM.
+set -eu
+
+same() { [ "$2" = "$3" ] || { echo "$1: expected $3, but got $2"; exit 1; }; }
+
+# Of all the numbers of six digits, a tenth pass. Of the 10,000 bodies that start with a zero, 7,928
+# get another check digit from the old module.
+seq -w 0 999999 | sed 's/^/weighted731 /' > issued
+"$PROGRAM" exceptions issued > list 2> summary
+same summary "$(cat summary)" "1000000 issued, 100000 accepted by the old module, 7928 listed"
+
+"$PROGRAM" compare issued > compared && exit 1
+"$PROGRAM" check issued --exceptions list > checked && exit 1
+same "lines checked" "$(grep -c '' checked)" 1000000
+same "valid numbers" "$(grep -c 'accepted$' checked)" 100000
+grep '^line.*which drops leading zeros$' compared | cut -d: -f2 > old_only
+grep 'by exception$' checked | cut -d: -f2 > excepted
+same "exceptions used" "$(grep -c '' excepted)" 7928
+cmp old_only excepted
+
+# A number has no limit on its length.
+{ printf 'verhoeff '; seq 1 200000 | tr -d '\n'; } | "$PROGRAM" complete - > long
+"$PROGRAM" check long > /dev/null
+
+# Both numbers of every reported mistake are accepted.
+"$PROGRAM" mistakes mod11 200 > mistakes
+awk '/->/ { print "mod11", $(NF - 2); print "mod11", $NF }' mistakes > pairs
+test -s pairs
+"$PROGRAM" check pairs > /dev/null
