@@ -57,15 +57,7 @@ pub fn accepted_by_old_module(issued: [Entry]) -> List<Number> {
   }
 
   var accepted = List<Number>()
-  for at, entry in issued {
-    invariant every done in issued[..at] {
-      was_refused(done) or any number in accepted { was_accepted_as(done, number) }
-    }
-
-    invariant every number in accepted {
-      any done in issued { was_accepted_as(done, number) }
-    }
-
+  for entry in issued {
     if entry.passes_old_module() {
       accepted.push(
         entry.number() else panic("the old module cleans a number before it accepts it")

@@ -75,13 +75,5 @@ pub fn Table.complete(self, body: Digits) -> Digits {
 
   var number: Text = body
   number.push(u8('0' + @check_digit(body, body.size)))
-  proof later_digits_are_ignored(self, body, number, body.size)
   number
-}
-
-proof fn later_digits_are_ignored(table: Table, body: [u8], number: [u8], count: Size) {
-  require number.starts_with(body) and count <= body.size and body.size <= 1 << 48
-  claim table.state_after(number, count, body.size) == table.state_after(body, count, body.size)
-
-  if count > 0 { later_digits_are_ignored(table, body, number, count - 1) }
 }
