@@ -9,6 +9,9 @@ pub data Checked { report: Text, has_refusals: Bool }
 pub fn check_all(entries: [Entry], list: Exceptions) -> Checked {
   // The hand-coded schemes have no say, so their bug can't let a number in.
   claim Legacy.accepts never called
+
+  // No entry is skipped, and no refusal goes unreported.
+  claim every entry in entries { Entry.number(entry) called }
   claim result.has_refusals
     == any Entry.number(_) returned cleaned {
       not (cleaned is some(number) and list.verdict(number) is not :refused)

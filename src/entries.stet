@@ -28,6 +28,9 @@ pub fn parse(line: [u8], line_number: Int) -> Entry? {
 
 // Cleans the number with the old module. Returns none if it isn't a number.
 pub fn Entry.number(self) -> Number? {
+  claim any Legacy.clean(typed) returned digits { typed == @typed and digits == result?.digits }
+  claim if result is some(number) { number.scheme == @scheme }
+
   Number { scheme: @scheme, digits: try Legacy.clean(@typed) }
 }
 

@@ -74,12 +74,16 @@ fn compare(issued: [Entry]) -> u8 {
 }
 
 fn list_exceptions(issued: [Entry]) -> u8 {
-  // What's printed is a list under which every number that the old module accepted is accepted.
+  // The printed list keeps every number that the old module accepted, and lets no other in.
   claim if succeeds {
     io.printed() is some(printed) and any list: Exceptions {
       json.means_as_saved(printed, list)
         and any entries.accepted_by_old_module(asked) returned accepted {
-          asked == issued and every number in accepted { list.verdict(number) is not :refused }
+          asked == issued
+            and every number in accepted { list.verdict(number) is not :refused }
+            and every number in list.exceptions {
+              accepted.has(number) and not schemes.is_valid(number)
+            }
         }
     }
   }
