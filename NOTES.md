@@ -13,3 +13,15 @@
 4. Every mistake that's reported as undetected comes with two numbers that are both accepted and differ by just that mistake.
 5. The counts of mistakes are exact, and no undetected mistake is left out.
 6. Apart from the bug, the changeover changes no answer: a number is cleaned as it always was, and one with no leading zero has the same check digit.
+
+## Other rules
+- A number needs at least one digit before its check digit. There's no longest number.
+- `mod11` has weights 2 to 7 from the right, and writes a check value of 10 as 0, as the old module did. So it misses some substitutions.
+- Blank lines are skipped. A line with an unknown scheme or a zero byte stops the run before anything is printed, since skipping it could leave an issued number off the list.
+- Text that the cleaning refuses counts as refused by both old and new. It stops `complete`, which has no check digit to give it.
+- An issued number that the old module refuses gets no exception. If its table accepts it, `compare` says so, and `check` accepts it.
+- If only the old module accepts a number and the bug doesn't explain that, `compare` says "for an unknown reason". The number still gets an exception.
+- A missing or damaged exception list stops `check`. Without `--exceptions`, there are no exceptions.
+- `complete` doesn't know which bodies are already in use, so a body whose number is listed would get a second check digit.
+- A substitution is one digit typed as another, and a swap is two different neighbors exchanged. Either may involve the check digit, and numbers with leading zeros are counted.
+- `mistakes` needs memory in proportion to the square of the length. If memory runs out, it prints no counts.
