@@ -13,8 +13,72 @@ pub table Problem | message: Str {
 
 pub data BadLine { line_number: Int, problem: Problem }
 
+spec fn is_all_blank(text: [u8]) -> Bool {
+  every byte in text { byte is ' ' | '\t' }
+}
+
+// The line is any blanks, the scheme's name and then all of `typed`, which starts a new word.
+spec fn spells(line: [u8], scheme: Scheme, typed: [u8]) -> Bool {
+  start = line.size - typed.size - scheme.name.size
+  start >= 0
+    and is_all_blank(line[..start])
+    and line[start..line.size - typed.size] == scheme.name
+    and line[line.size - typed.size..] == typed
+    and (typed.size == 0 or typed[0] is ' ' | '\t')
+}
+
+spec fn is_well_formed(line: [u8]) -> Bool {
+  is_all_blank(line) or any scheme: Scheme {
+    any typed: Typed { spells(line, scheme, typed) }
+  }
+}
+
+// A line ends with LF or CR LF, and a byte order mark isn't part of the first.
+spec fn lines_of(contents: [u8]) -> List<List<u8>> {
+  (contents.strip_prefix("\u{feff}") else contents).line_list()
+}
+
+// Each line that isn't blank has one entry, with its own scheme and text, and they're in order.
+spec fn stand_for(entries: [Entry], lines: [List<u8>]) -> Bool {
+  (every at, line in lines {
+    is_all_blank(line) or any entry in entries { entry.line_number == at + 1 }
+  })
+    and (every entry in entries {
+      1 <= entry.line_number <= lines.size
+        and spells(lines[entry.line_number - 1], entry.scheme, entry.typed)
+    })
+    and every i in 1..entries.size { entries[i - 1].line_number < entries[i].line_number }
+}
+
+pub spec fn are_entries_of(entries: [Entry], contents: [u8]) -> Bool {
+  stand_for(entries, lines_of(contents))
+}
+
+// Returns the entries of a whole file, or fails at its first bad line.
+pub fn parse_all(contents: [u8]) -> List<Entry> {
+  claim if succeeds { are_entries_of(result, contents) }
+  claim succeeds == every line in lines_of(contents) { is_well_formed(line) }
+
+  lines = (contents.strip_prefix("\u{feff}") else contents).lines()
+  var all = List<Entry>()
+  for at, line in lines {
+    invariant stand_for(all, lines[..at])
+    invariant every earlier in lines[..at] { is_well_formed(earlier) }
+
+    if parse(line, at + 1) is some(entry) { all.push(entry) }
+  }
+
+  all
+}
+
 // Returns none for a blank line. The number is left as it was typed, for the old module to clean.
-pub fn parse(line: [u8], line_number: Int) -> Entry? {
+fn parse(line: [u8], line_number: Int) -> Entry? {
+  claim succeeds == is_well_formed(line)
+  claim if succeeds { (result is none) == is_all_blank(line) }
+  claim if succeeds and result is some(entry) {
+    entry.line_number == line_number and spells(line, entry.scheme, entry.typed)
+  }
+
   start = line.skip(0, blank)
   if start == line.size { return none }
 

@@ -28,3 +28,19 @@ test "any bytes may follow a scheme's name" (scheme: Scheme, typed: List<u8>) {
     expect not parsed.passes_old_module() or parsed.number() is not none
   }
 }
+
+fn lines_read(contents: Str) -> List<(Int, Text)> {
+  parse_all(contents).map(read => (read.line_number, "{read.scheme.name}{read.typed.utf8_lossy()}"))
+}
+
+test "blank lines keep their numbers, and neither a line's end nor a byte order mark is typed" {
+  start = each("", "\u{feff}")
+  ending = each("\n", "\r\n")
+  last_ending = each("", ending)
+  expect lines_read("{start}luhn 18{ending}{ending} \t{ending}mod11 19{last_ending}")
+    == [(1, "luhn 18"), (4, "mod11 19")]
+}
+
+expect lines_read(each("", "\u{feff}", "\n")).is_empty()
+expect lines_read("luhn 18\nluhn 18") == [(1, "luhn 18"), (2, "luhn 18")]
+expect parse_all("luhn 18\n\nisbn 1\nisbn 2") fails BadLine { line_number: 3, .. }

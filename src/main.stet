@@ -37,20 +37,25 @@ MistakesOptions is cli.Cli { scheme as "SCHEME", length as "LENGTH" }
 // The ways that a run can fail. Each one holds the message for the user.
 type Failure = bad_input(Text) | write_failed(Text)
 
+// The entries are those of all that was read from this file, or from standard input for "-".
+spec fn were_read_from(file: cli.FileOrDash, all: [Entry]) -> Bool {
+  any io.reader_or_stdin(path) returned opened {
+    path == file.path() and any io.Reader.read_all(input) returned contents {
+      identical(input, opened) and entries.are_entries_of(all, contents)
+    }
+  }
+}
+
 // Reads the whole file first, so that a bad line can't leave half a result behind.
 fn read_entries(file: cli.FileOrDash) -> List<Entry> {
-  var all = List<Entry>(), line_number = 0
-  io.reader_or_stdin(file.path()).each_line(line => {
-    line_number += 1
-    if entries.parse(line, line_number) is some(entry) { all.push(entry) }
-  }) catch e {
+  claim if succeeds { were_read_from(file, result) }
+
+  entries.parse_all(io.reader_or_stdin(file.path()).read_all()) catch e {
     fail Failure.bad_input(match e {
       BadLine(bad) => "line {bad.line_number}: {bad.problem.message}"
       io.Error(reason) => "{reason}"
     })
   }
-
-  all
 }
 
 fn read_exceptions(file: cli.File?) -> Exceptions {
