@@ -98,6 +98,23 @@ pub fn Entry.number(self) -> Number? {
   Number { scheme: @scheme, digits: try Legacy.clean(@typed) }
 }
 
+// What the old module's cleaning made of an entry, which is none if it isn't a number.
+pub spec data Cleaned { entry: Entry, number: Number? }
+
+pub spec fn was_cleaned_to(entry: Entry, number: Number?) -> Bool {
+  (if number is some(cleaned) { cleaned.scheme == entry.scheme })
+    and any Legacy.clean(typed) returned digits {
+      typed == entry.typed and digits == number?.digits
+    }
+}
+
+// There's one item for each entry, in the same order.
+pub spec fn were_cleaned_to(entries: [Entry], all: [Cleaned]) -> Bool {
+  all.size == entries.size and every at, cleaned in all {
+    cleaned.entry == entries[at] and was_cleaned_to(cleaned.entry, cleaned.number)
+  }
+}
+
 pub fn Entry.passes_old_module(self) -> Bool { Legacy.accepts(@scheme, @typed) }
 
 spec fn was_refused(entry: Entry) -> Bool {

@@ -52,7 +52,19 @@ pub fn Exceptions.to_json(self) -> Text {
   "{json.pretty(json.encode(self))}\n"
 }
 
-pub fn Exceptions.from_json(source: [u8]) -> Exceptions { json.decode_saved<Exceptions>(source) }
+// The file's contents stand for this list and no other.
+pub spec fn Exceptions.is_saved_as(self, source: [u8]) -> Bool {
+  text = json.unmarked(source)
+  is_utf8(text) and json.means_as_saved(text, self) and every other: Exceptions {
+    if json.means_as_saved(text, other) { other == self }
+  }
+}
+
+pub fn Exceptions.from_json(source: [u8]) -> Exceptions {
+  claim if succeeds { result.is_saved_as(source) }
+
+  json.decode_saved<Exceptions>(source)
+}
 
 // Saving a list and reading it back loses no exception and adds none.
 pub proof fn list_reads_back(list: Exceptions) {

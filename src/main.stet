@@ -12,6 +12,8 @@ import ./numbers { Scheme }
 import ./schemes
 import ./tally_report
 
+part promises
+
 // Replaces the old check digit module with tables. Each line of a file of numbers is a scheme
 // (luhn, mod11, weighted731 or verhoeff) and then a number. For standard input, name the file "-".
 type Command =
@@ -37,15 +39,6 @@ MistakesOptions is cli.Cli { scheme as "SCHEME", length as "LENGTH" }
 // The ways that a run can fail. Each one holds the message for the user.
 type Failure = bad_input(Text) | write_failed(Text)
 
-// The entries are those of all that was read from this file, or from standard input for "-".
-spec fn were_read_from(file: cli.FileOrDash, all: [Entry]) -> Bool {
-  any io.reader_or_stdin(path) returned opened {
-    path == file.path() and any io.Reader.read_all(input) returned contents {
-      identical(input, opened) and entries.are_entries_of(all, contents)
-    }
-  }
-}
-
 // Reads the whole file first, so that a bad line can't leave half a result behind.
 fn read_entries(file: cli.FileOrDash) -> List<Entry> {
   claim if succeeds { were_read_from(file, result) }
@@ -59,6 +52,8 @@ fn read_entries(file: cli.FileOrDash) -> List<Entry> {
 }
 
 fn read_exceptions(file: cli.File?) -> Exceptions {
+  claim if succeeds { is_list_in(file, result) }
+
   named = file else return Exceptions.empty()
   source = io.read(named.path()) catch e { fail Failure.bad_input("{e}") }
   Exceptions.from_json(source) catch e {
@@ -67,6 +62,8 @@ fn read_exceptions(file: cli.File?) -> Exceptions {
 }
 
 fn print(text: Str) {
+  claim if succeeds { io.printed() == text }
+
   io.with_stdout(add => add(text)) catch e {
     fail Failure.write_failed("the output is incomplete: {e}")
   }
@@ -102,8 +99,11 @@ fn list_exceptions(issued: [Entry]) -> u8 {
   0
 }
 
-fn check(numbers: [Entry], list: Exceptions) -> u8 {
-  outcome = checking.check_all(numbers, list)
+fn check(file: cli.FileOrDash, list_file: cli.File?) -> u8 {
+  claim if succeeds { did_check(file, list_file, result) }
+
+  numbers = read_entries(file)
+  outcome = checking.check_all(numbers, read_exceptions(list_file))
   print(outcome.report)
   if outcome.has_refusals { 1 } else { 0 }
 }
@@ -125,10 +125,12 @@ fn count_mistakes(options: MistakesOptions) -> u8 {
 }
 
 fn run(command: Command) -> u8 {
+  claim if succeeds { was_carried_out(command, result) }
+
   match command {
     :compare(issued) => compare(read_entries(issued))
     :exceptions(issued) => list_exceptions(read_entries(issued))
-    :check(numbers, options) => check(read_entries(numbers), read_exceptions(options.exceptions))
+    :check(numbers, options) => check(numbers, options.exceptions)
     :complete(bodies) => complete(read_entries(bodies))
     :mistakes(options) => count_mistakes(options)
   }
@@ -139,6 +141,11 @@ fn report_error(exit_code: u8, message: Str) -> u8 {
 }
 
 fn main() -> u8 {
+  // The exit codes 0 and 1 mean that the command on the command line kept its promise.
+  claim if result <= 1 {
+    any cli.read<Command>(_, _, _, _, _) returned command { was_carried_out(command, result) }
+  }
+
   command = cli.read<Command>("changeover") catch e { return cli.report(e) }
   run(command) catch failure {
     match failure {

@@ -104,6 +104,22 @@ test "an exception needs its list, and covers only its own number" with scenario
   })
 }
 
+test "check uses the list that's named, and one refusal anywhere gives exit code 1" with scenarios {
+  with_tool(() => {
+    scenarios.write_file("other", run_command("exceptions -", input: "verhoeff 00").stdout)
+    input = "weighted731 0123\nverhoeff 00\n"
+    expect run_command("check - -e list", input: input) == CommandResult {
+      exit_code: 1,
+      stdout: "line 1: weighted731 0123: accepted by exception\nline 2: verhoeff 00: refused\n",
+    }
+
+    expect run_command("check - -e other", input: input) == CommandResult {
+      exit_code: 1,
+      stdout: "line 1: weighted731 0123: refused\nline 2: verhoeff 00: accepted by exception\n",
+    }
+  })
+}
+
 test "a missing or damaged list isn't taken for an empty one" with scenarios {
   with_tool(() => {
     expect run_command("check issued -e x") == failure("\"x\": no such file or folder")

@@ -1,0 +1,35 @@
+// What each command promises, from the files that it's given to its output and its exit code.
+part of main
+
+// The entries are those of all that was read from this file, or from standard input for "-".
+spec fn were_read_from(file: cli.FileOrDash, all: [Entry]) -> Bool {
+  any io.reader_or_stdin(path) returned opened {
+    path == file.path() and any io.Reader.read_all(input) returned contents {
+      identical(input, opened) and entries.are_entries_of(all, contents)
+    }
+  }
+}
+
+// With no file, there are no exceptions.
+spec fn is_list_in(file: cli.File?, list: Exceptions) -> Bool {
+  if file is some(named) {
+    any io.read(path, _) returned source { path == named.path() and list.is_saved_as(source) }
+  } else {
+    list.exceptions.is_empty()
+  }
+}
+
+spec fn did_check(file: cli.FileOrDash, list_file: cli.File?, exit_code: u8) -> Bool {
+  exit_code <= 1 and io.printed() is some(printed) and any numbers: List<Entry> {
+    were_read_from(file, numbers) and any list: Exceptions {
+      is_list_in(list_file, list) and checking.is_check_of(numbers, list, printed, exit_code == 1)
+    }
+  }
+}
+
+spec fn was_carried_out(command: Command, exit_code: u8) -> Bool {
+  match command {
+    :check(file, options) => did_check(file, options.exceptions, exit_code)
+    :compare(_) | :exceptions(_) | :complete(_) | :mistakes(_) => true
+  }
+}
