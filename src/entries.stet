@@ -117,11 +117,11 @@ pub spec fn were_cleaned_to(entries: [Entry], all: [Cleaned]) -> Bool {
 
 pub fn Entry.passes_old_module(self) -> Bool { Legacy.accepts(@scheme, @typed) }
 
-spec fn was_refused(entry: Entry) -> Bool {
+pub spec fn was_refused(entry: Entry) -> Bool {
   Legacy.accepts(entry.scheme, entry.typed) returned false
 }
 
-spec fn was_accepted_as(entry: Entry, number: Number) -> Bool {
+pub spec fn was_accepted_as(entry: Entry, number: Number) -> Bool {
   number.scheme == entry.scheme
     and Legacy.accepts(entry.scheme, entry.typed) returned true
     and any Legacy.clean(typed) returned some(digits) {

@@ -46,22 +46,25 @@ pub fn Exceptions.needed_for(accepted: [Number]) -> Exceptions {
   Exceptions { exceptions: Set.of(accepted.filter(number => not is_valid(number))) }
 }
 
+pub spec fn Exceptions.is_saved_as(self, source: [u8]) -> Bool {
+  text = json.unmarked(source)
+  is_utf8(text) and json.means_as_saved(text, self)
+}
+
 pub fn Exceptions.to_json(self) -> Text {
   claim json.means_as_saved(result, self)
+  claim @is_saved_as(result)
 
   "{json.pretty(json.encode(self))}\n"
 }
 
-// The file's contents stand for this list and no other.
-pub spec fn Exceptions.is_saved_as(self, source: [u8]) -> Bool {
-  text = json.unmarked(source)
-  is_utf8(text) and json.means_as_saved(text, self) and every other: Exceptions {
-    if json.means_as_saved(text, other) { other == self }
-  }
-}
-
 pub fn Exceptions.from_json(source: [u8]) -> Exceptions {
   claim if succeeds { result.is_saved_as(source) }
+
+  // So a file can't stand for one list when it's printed, and another when it's read.
+  claim every list: Exceptions {
+    if list.is_saved_as(source) { succeeds and result == list }
+  }
 
   json.decode_saved<Exceptions>(source)
 }

@@ -1,14 +1,13 @@
 // The command line: reads the files, runs a command and chooses the exit code.
 import cli
 import io
-import json
 import system
 import ./checking
 import ./comparison
 import ./counting { Length }
 import ./entries { BadLine, Entry }
 import ./exceptions { Exceptions }
-import ./numbers { Scheme }
+import ./numbers { Number, Scheme }
 import ./schemes
 import ./tally_report
 
@@ -75,23 +74,13 @@ fn compare(issued: [Entry]) -> u8 {
   if outcome.has_differences { 1 } else { 0 }
 }
 
-fn list_exceptions(issued: [Entry]) -> u8 {
-  // The printed list keeps every number that the old module accepted, and lets no other in.
-  claim if succeeds {
-    io.printed() is some(printed) and any list: Exceptions {
-      json.means_as_saved(printed, list)
-        and any entries.accepted_by_old_module(asked) returned accepted {
-          asked == issued
-            and every number in accepted { list.verdict(number) is not :refused }
-            and every number in list.exceptions {
-              accepted.has(number) and not schemes.is_valid(number)
-            }
-        }
-    }
-  }
+fn list_exceptions(file: cli.FileOrDash) -> u8 {
+  claim if succeeds { did_list_exceptions(file) and result == 0 }
 
+  issued = read_entries(file)
   accepted = entries.accepted_by_old_module(issued)
   list = Exceptions.needed_for(accepted)
+  prove covers(list, issued) and has_nothing_extra(list, issued)
   print(list.to_json())
   io.print_error(
     "{issued.size} issued, {accepted.size} accepted by the old module, {list.size()} listed"
@@ -129,7 +118,7 @@ fn run(command: Command) -> u8 {
 
   match command {
     :compare(issued) => compare(read_entries(issued))
-    :exceptions(issued) => list_exceptions(read_entries(issued))
+    :exceptions(issued) => list_exceptions(issued)
     :check(numbers, options) => check(numbers, options.exceptions)
     :complete(bodies) => complete(read_entries(bodies))
     :mistakes(options) => count_mistakes(options)
@@ -141,10 +130,17 @@ fn report_error(exit_code: u8, message: Str) -> u8 {
 }
 
 fn main() -> u8 {
-  // The exit codes 0 and 1 mean that the command on the command line kept its promise.
+  // The exit codes 0 and 1 come from running the command on the command line, once.
   claim if result <= 1 {
-    any cli.read<Command>(_, _, _, _, _) returned command { was_carried_out(command, result) }
+    any cli.read<Command>(_, _, _, _, _) returned asked {
+      any run(given) returned exit_code { given == asked and exit_code == result }
+    }
   }
+
+  claim run.calls.size <= 1
+
+  // Nothing is printed around its output. Those two only print --help, in place of a command.
+  claim never uses Stdout except [run, cli.read, cli.report]
 
   command = cli.read<Command>("changeover") catch e { return cli.report(e) }
   run(command) catch failure {

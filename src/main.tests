@@ -1,5 +1,7 @@
 // These tests run the real main, and the real C code, on a simulated machine.
 import server/scenarios { CommandResult, run_command, start_command }
+import ./legacy { Legacy }
+import ./numbers { Digit }
 
 const issued = """
   luhn 7992-7398-713
@@ -117,6 +119,34 @@ test "check uses the list that's named, and one refusal anywhere gives exit code
       exit_code: 1,
       stdout: "line 1: weighted731 0123: refused\nline 2: verhoeff 00: accepted by exception\n",
     }
+  })
+}
+
+type Bodies = List<(Scheme, List<Digit>)> where it.size <= 6
+
+// Each body is issued after one zero with every check digit, but is also tried after two zeros.
+test "a changeover locks nobody out, and lets no other number in" (bodies: Bodies) with scenarios {
+  var issued_lines = "", tried = List<Number>(), in_use = Set<Number>()
+  for (scheme, body) in bodies {
+    for last in 0..10 {
+      digits = "0{body.map(digit => "{digit}").join("")}{last}"
+      typed = digits.replace("0", "O-")
+      issued_lines.add("{scheme.name} {typed}\r\n\n")
+      if Legacy.accepts(scheme, copy typed.bytes) { in_use.add(Number { scheme, digits }) }
+      for other in Scheme.all {
+        tried.append([
+          Number { scheme: other, digits },
+          Number { scheme: other, digits: "0{digits}" },
+        ])
+      }
+    }
+  }
+
+  with_tool(() => {
+    scenarios.write_file("made", run_command("exceptions -", input: issued_lines).stdout)
+    checked = run_command("check - -e made", input: tried.map(number => "{number}\n").join(""))
+    expect checked.stdout.lines().map(line => line.contains(": accepted"))
+      == tried.map(number => in_use.has(number) or schemes.is_valid(number))
   })
 }
 

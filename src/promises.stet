@@ -19,6 +19,30 @@ spec fn is_list_in(file: cli.File?, list: Exceptions) -> Bool {
   }
 }
 
+// No issued number that the old module accepts is locked out.
+spec fn covers(list: Exceptions, issued: [Entry]) -> Bool {
+  every entry in issued {
+    entries.was_refused(entry) or any number: Number {
+      entries.was_accepted_as(entry, number) and list.verdict(number) is not :refused
+    }
+  }
+}
+
+// Each listed number was issued, and is accepted by the old module but not by its table.
+spec fn has_nothing_extra(list: Exceptions, issued: [Entry]) -> Bool {
+  every number in list.exceptions {
+    not schemes.is_valid(number) and any entry in issued { entries.was_accepted_as(entry, number) }
+  }
+}
+
+spec fn did_list_exceptions(file: cli.FileOrDash) -> Bool {
+  io.printed() is some(printed) and any issued: List<Entry> {
+    were_read_from(file, issued) and any list: Exceptions {
+      list.is_saved_as(printed) and covers(list, issued) and has_nothing_extra(list, issued)
+    }
+  }
+}
+
 spec fn did_check(file: cli.FileOrDash, list_file: cli.File?, exit_code: u8) -> Bool {
   exit_code <= 1 and io.printed() is some(printed) and any numbers: List<Entry> {
     were_read_from(file, numbers) and any list: Exceptions {
@@ -30,6 +54,7 @@ spec fn did_check(file: cli.FileOrDash, list_file: cli.File?, exit_code: u8) -> 
 spec fn was_carried_out(command: Command, exit_code: u8) -> Bool {
   match command {
     :check(file, options) => did_check(file, options.exceptions, exit_code)
-    :compare(_) | :exceptions(_) | :complete(_) | :mistakes(_) => true
+    :exceptions(file) => did_list_exceptions(file) and exit_code == 0
+    :compare(_) | :complete(_) | :mistakes(_) => true
   }
 }
