@@ -68,8 +68,10 @@ fn print(text: Str) {
   }
 }
 
-fn compare(issued: [Entry]) -> u8 {
-  outcome = comparison.compare(issued)
+fn compare(file: cli.FileOrDash) -> u8 {
+  claim if succeeds { did_compare(file, result) }
+
+  outcome = comparison.compare(read_entries(file))
   print(outcome.report)
   if outcome.has_differences { 1 } else { 0 }
 }
@@ -117,7 +119,7 @@ fn run(command: Command) -> u8 {
   claim if succeeds { was_carried_out(command, result) }
 
   match command {
-    :compare(issued) => compare(read_entries(issued))
+    :compare(issued) => compare(issued)
     :exceptions(issued) => list_exceptions(issued)
     :check(numbers, options) => check(numbers, options.exceptions)
     :complete(bodies) => complete(read_entries(bodies))

@@ -19,6 +19,12 @@ spec fn is_list_in(file: cli.File?, list: Exceptions) -> Bool {
   }
 }
 
+spec fn did_compare(file: cli.FileOrDash, exit_code: u8) -> Bool {
+  exit_code <= 1 and io.printed() is some(printed) and any issued: List<Entry> {
+    were_read_from(file, issued) and comparison.is_comparison_of(issued, printed, exit_code == 1)
+  }
+}
+
 // No issued number that the old module accepts is locked out.
 spec fn covers(list: Exceptions, issued: [Entry]) -> Bool {
   every entry in issued {
@@ -53,8 +59,9 @@ spec fn did_check(file: cli.FileOrDash, list_file: cli.File?, exit_code: u8) -> 
 
 spec fn was_carried_out(command: Command, exit_code: u8) -> Bool {
   match command {
+    :compare(file) => did_compare(file, exit_code)
     :check(file, options) => did_check(file, options.exceptions, exit_code)
     :exceptions(file) => did_list_exceptions(file) and exit_code == 0
-    :compare(_) | :complete(_) | :mistakes(_) => true
+    :complete(_) | :mistakes(_) => true
   }
 }
