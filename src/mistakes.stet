@@ -19,7 +19,7 @@ pub type Demonstration {
   claim is_valid(Number { scheme: @scheme, digits: @typed })
   claim differ_by(@mistake, @meant, @typed)
 
-spec fn differ_by(mistake: Mistake, meant: [u8], typed: [u8]) -> Bool {
+pub spec fn differ_by(mistake: Mistake, meant: [u8], typed: [u8]) -> Bool {
   at = mistake.at
   last = if mistake.kind is :swap { at + 1 } else { at }
   meant.size == typed.size
@@ -31,7 +31,14 @@ spec fn differ_by(mistake: Mistake, meant: [u8], typed: [u8]) -> Bool {
     and every i in 0..meant.size { at <= i <= last or meant[i] == typed[i] }
 }
 
+// A substitution involves one digit, and a swap involves its neighbor too.
+pub spec fn digits_of(kind: Kind, digit: Digit, neighbor: Digit) -> List<u8> {
+  if kind is :swap { [u8('0' + digit), u8('0' + neighbor)] } else { [u8('0' + digit)] }
+}
+
 pub fn Mistake.meant_digits(self) -> Digits {
+  claim result == digits_of(@kind, @meant, @typed)
+
   match @kind {
     :substitution => "{@meant}"
     :swap => "{@meant}{@typed}"
@@ -39,6 +46,8 @@ pub fn Mistake.meant_digits(self) -> Digits {
 }
 
 pub fn Mistake.typed_digits(self) -> Digits {
+  claim result == digits_of(@kind, @typed, @meant)
+
   match @kind {
     :substitution => "{@typed}"
     :swap => "{@typed}{@meant}"
@@ -51,13 +60,38 @@ pub fn Mistake.made_in(self, number: Digits) -> Digits {
   "{number[..@at]}{typed}{number[@at + typed.size..]}"
 }
 
+// The list has each mistake of this kind that fits in a number of this length once, and no other.
+pub spec fn are_all_of(all: [Mistake], kind: Kind, length: Int) -> Bool {
+  every mistake: Mistake {
+    width = if kind is :swap { 2 } else { 1 }
+    all.count_of(mistake) == Int(mistake.kind == kind and mistake.at + width <= length)
+  }
+}
+
+// The list has each mistake of this kind that comes before the given one, once.
+spec fn are_all_before(all: [Mistake], kind: Kind, at: Int, meant: Int, typed: Int) -> Bool {
+  every mistake: Mistake {
+    is_before =
+      100 * mistake.at + 10 * mistake.meant + mistake.typed < 100 * at + 10 * meant + typed
+    all.count_of(mistake) == Int(mistake.kind == kind and is_before)
+  }
+}
+
 // Returns every mistake of this kind for numbers of this length, from left to right.
 pub fn all_of(kind: Kind, length: Size) -> List<Mistake> {
+  claim are_all_of(result, kind, length)
+
   places = if kind is :swap { length - 1 } else { length }
   var all = List<Mistake>()
   for at in 0..places {
+    invariant are_all_before(all, kind, at, 0, 0)
+
     for meant in 0..10 {
+      invariant are_all_before(all, kind, at, meant, 0)
+
       for typed in 0..10 {
+        invariant are_all_before(all, kind, at, meant, typed)
+
         if meant != typed { all.push(Mistake { kind, at, meant, typed }) }
       }
     }

@@ -62,8 +62,16 @@ pub fn Table.check_digit(self, digits: Digits, body_size: Size) -> Digit {
   @check_digits[state]
 }
 
+// What `accepts` says, for the runs of digits that a claim builds.
+pub spec fn Table.passes(self, digits: [u8]) -> Bool {
+  last = digits.size - 1
+  0 < last < 1 << 56 and digits[last] == '0' + @check_digits[@state_after(digits, last, last)]
+}
+
 // A lone digit has no body, so it isn't accepted.
 pub fn Table.accepts(self, digits: Digits) -> Bool {
+  claim result == @passes(digits)
+
   last = digits.size - 1
   last > 0 and @check_digit(digits, last) == digit_at(digits, last)
 }

@@ -1,0 +1,326 @@
+// Why counting by states gives the same answers as trying every number.
+part of counting
+
+// In proofs, this is the state after a wrong check digit.
+const dead = -1
+
+spec fn Machine.moved(self, state: Int, digit: Int, at: Int) -> Int {
+  opaque
+
+  claim dead <= result < @state_count()
+  claim if state == dead { result == dead }
+  claim if 0 <= state < @state_count() and 0 <= digit <= 9 and 0 <= at < @length - 1 { result >= 0 }
+
+  if not (0 <= state < @state_count() and 0 <= digit <= 9 and 0 <= at < @length) { return dead }
+  table = table_of(@scheme)
+  if at < @length - 1 { return table.step(state, digit, at, @length - 1) }
+  if table.check_digits[state] == digit { 0 } else { dead }
+}
+
+// The state after these digits, the first of which is at index `at`.
+spec fn Machine.reached(self, from: Int, digits: [u8], at: Int) -> Int {
+  decreases digits.size
+
+  if digits.size == 0 { return from }
+  last = digits.size - 1
+  @moved(@reached(from, digits[..last], at), digits[last] - '0', at + last)
+}
+
+proof fn dead_stays_dead(machine: Machine, from: Int, digits: [u8], at: Int, count: Int) {
+  require 0 <= count <= digits.size
+  decreases digits.size
+  claim if machine.reached(from, digits[..count], at) == dead {
+    machine.reached(from, digits, at) == dead
+  }
+
+  if count < digits.size {
+    dead_stays_dead(machine, from, digits[..digits.size - 1], at, count)
+  }
+}
+
+proof fn reached_in_two(machine: Machine, start: [u8], rest: [u8]) {
+  decreases rest.size
+  claim machine.reached(0, start + rest, 0)
+    == machine.reached(machine.reached(0, start, 0), rest, start.size)
+
+  if rest.size > 0 { reached_in_two(machine, start, rest[..rest.size - 1]) }
+}
+
+spec fn are_digits(run: [u8]) -> Bool {
+  every byte in run { '0' <= byte <= '9' }
+}
+
+proof fn body_reaches_table_state(machine: Machine, number: [u8], count: Int) {
+  require are_digits(number), number.size == machine.length, 0 <= count < machine.length
+  decreases count
+  claim machine.reached(0, number[..count], 0)
+    == table_of(machine.scheme).state_after(number, count, machine.length - 1)
+
+  if count > 0 { body_reaches_table_state(machine, number, count - 1) }
+}
+
+proof fn valid_numbers_reach_zero(machine: Machine, number: [u8]) {
+  require are_digits(number), number.size == machine.length
+  claim table_of(machine.scheme).passes(number) == (machine.reached(0, number, 0) == 0)
+
+  body_reaches_table_state(machine, number, machine.length - 1)
+}
+
+proof fn any_order_of_digits(f: fn(Int) -> Int) {
+  claim example_order.sum(digit => f(digit)) == range_list(0, 10).sum(f)
+}
+
+// How many runs from index `at` to the end are accepted from both states.
+spec fn Machine.ending_count(self, at: Int, a: Int, b: Int) -> Int {
+  decreases @length - at
+
+  if a == dead or b == dead { return 0 }
+  if at >= @length { return Int(a == 0 and b == 0) }
+  example_order.sum(digit => @ending_count(at + 1, @moved(a, digit, at), @moved(b, digit, at)))
+}
+
+// The same, of the runs that begin with one of these digits.
+spec fn Machine.endings_by(self, digits: [Digit], at: Int, a: Int, b: Int) -> Int {
+  digits.sum(digit => @ending_count(at + 1, @moved(a, digit, at), @moved(b, digit, at)))
+}
+
+spec fn Machine.is_ending_layer(self, layer: [List<Runs>], at: Int) -> Bool {
+  @is_filled_to(layer, at, @state_count(), 0, 0)
+}
+
+// The pairs of states before (a, b) have their counts, that one has `so_far`, and the rest have 0.
+spec fn Machine.is_filled_to(
+  self,
+  layer: [List<Runs>],
+  at: Int,
+  a: Int,
+  b: Int,
+  so_far: Int,
+) -> Bool {
+  layer.size == @state_count() and every i in 0..layer.size {
+    layer[i].size == @state_count() and every j in 0..layer[i].size {
+      layer[i][j].count.value()
+        == if i < a or (i == a and j < b) {
+          @ending_count(at, i, j)
+        } else if i == a and j == b {
+          so_far
+        } else {
+          0
+        }
+    }
+  }
+}
+
+spec fn Machine.are_endings(self, layers: [List<List<Runs>>]) -> Bool {
+  layers.size == @length + 1 and every at, layer in layers { @is_ending_layer(layer, at) }
+}
+
+// Two beginnings only matter through the states that they reach.
+proof fn endings_go_by_states(machine: Machine, meant: [u8], typed: [u8]) {
+  require are_digits(meant), are_digits(typed), meant.size == typed.size <= machine.length
+  decreases machine.length - meant.size
+  claim shared_endings(machine.scheme, meant, typed, machine.length - meant.size)
+    == machine.ending_count(meant.size, machine.reached(0, meant, 0), machine.reached(0, typed, 0))
+
+  at = meant.size
+  if at == machine.length {
+    valid_numbers_reach_zero(machine, meant)
+    valid_numbers_reach_zero(machine, typed)
+    return
+  }
+
+  a = machine.reached(0, meant, 0)
+  b = machine.reached(0, typed, 0)
+  prove every digit in 0..10 {
+    shared_endings(
+      machine.scheme,
+      followed_by(meant, digit),
+      followed_by(typed, digit),
+      machine.length - at - 1,
+    ) == machine.ending_count(at + 1, machine.moved(a, digit, at), machine.moved(b, digit, at))
+  } by {
+    endings_go_by_states(machine, followed_by(meant, digit), followed_by(typed, digit))
+  }
+
+  any_order_of_digits(
+    digit => machine.ending_count(at + 1, machine.moved(a, digit, at), machine.moved(b, digit, at))
+  )
+}
+
+// How many of these digits lead from one state to the other.
+spec fn Machine.ways(self, digits: [Digit], at: Int, from: Int, to: Int) -> Int {
+  digits.count(digit => @moved(from, digit, at) == to)
+}
+
+// How many runs of `at` digits lead from the start to this state.
+spec fn Machine.beginning_count(self, at: Int, to: Int) -> Int {
+  decreases at
+
+  if at <= 0 { return Int(to == 0) }
+  range_list(0, @state_count()).sum(from => {
+    @beginning_count(at - 1, from) * @ways(example_order, at - 1, from, to)
+  })
+}
+
+// The part of the next layer's count that comes by way of the first few states.
+spec fn Machine.inflow(self, at: Int, states: Int, to: Int) -> Int {
+  range_list(0, states).sum(from => @beginning_count(at, from) * @ways(example_order, at, from, to))
+}
+
+spec fn Machine.is_beginning_layer(self, layer: [Runs], at: Int) -> Bool {
+  layer.size == @state_count()
+    and every state, runs in layer { runs.count.value() == @beginning_count(at, state) }
+}
+
+spec fn Machine.are_beginnings(self, layers: [List<Runs>]) -> Bool {
+  layers.size == @length and every at, layer in layers { @is_beginning_layer(layer, at) }
+}
+
+spec fn Machine.fits(self, slip: Slip) -> Bool {
+  slip.scheme == @scheme
+    and slip.length == @length
+    and are_digits(slip.meant)
+    and are_digits(slip.typed)
+    and 0 < slip.meant.size == slip.typed.size
+    and 0 <= slip.at <= @length - slip.meant.size
+}
+
+// How many ways there are to go on from this state at index `at`, and survive the slip.
+spec fn Machine.onward(self, slip: Slip, at: Int, state: Int) -> Int {
+  decreases slip.at - at
+
+  if at < slip.at {
+    return example_order.sum(digit => @onward(slip, at + 1, @moved(state, digit, at)))
+  }
+
+  @ending_count(
+    at + slip.meant.size,
+    @reached(state, slip.meant, at),
+    @reached(state, slip.typed, at),
+  )
+}
+
+proof fn survivors_go_by_state(machine: Machine, slip: Slip, start: [u8]) {
+  require machine.fits(slip), are_digits(start), start.size <= slip.at
+  decreases slip.at - start.size
+  claim slip.survivors_from(start, slip.at - start.size)
+    == machine.onward(slip, start.size, machine.reached(0, start, 0))
+
+  at = start.size
+  if at == slip.at {
+    endings_go_by_states(machine, start + slip.meant, start + slip.typed)
+    reached_in_two(machine, start, slip.meant)
+    reached_in_two(machine, start, slip.typed)
+    return
+  }
+
+  state = machine.reached(0, start, 0)
+  prove every digit in 0..10 {
+    slip.survivors_from(followed_by(start, digit), slip.at - at - 1)
+      == machine.onward(slip, at + 1, machine.moved(state, digit, at))
+  } by {
+    survivors_go_by_state(machine, slip, followed_by(start, digit))
+  }
+
+  any_order_of_digits(digit => machine.onward(slip, at + 1, machine.moved(state, digit, at)))
+}
+
+// How many survivors are in this state after `at` digits.
+spec fn Machine.through(self, slip: Slip, at: Int, state: Int) -> Int {
+  @beginning_count(at, state) * @onward(slip, at, state)
+}
+
+// Adding up by digit is the same as adding up by the state that each digit leads to.
+proof fn group_by_next_state(machine: Machine, slip: Slip, digits: [Digit], at: Int, from: Int) {
+  require 0 <= from < machine.state_count(), 0 <= at < machine.length - 1
+  decreases digits.size
+  claim range_list(0, machine.state_count())
+      .sum(to => machine.ways(digits, at, from, to) * machine.onward(slip, at + 1, to))
+    == digits.sum(digit => machine.onward(slip, at + 1, machine.moved(from, digit, at)))
+
+  if digits.size == 0 { return }
+  rest = digits[..digits.size - 1]
+  group_by_next_state(machine, slip, rest, at, from)
+  sum_differs_at(
+    range_list(0, machine.state_count()),
+    machine.moved(from, digits[rest.size], at),
+    to => machine.ways(digits, at, from, to) * machine.onward(slip, at + 1, to),
+    to => machine.ways(rest, at, from, to) * machine.onward(slip, at + 1, to),
+  )
+}
+
+// How many survivors go from one state to the other at index `at`.
+spec fn Machine.flow(self, slip: Slip, at: Int, from: Int, to: Int) -> Int {
+  @beginning_count(at, from) * @ways(example_order, at, from, to) * @onward(slip, at + 1, to)
+}
+
+proof fn flows_out(machine: Machine, slip: Slip, at: Int, from: Int) {
+  require machine.fits(slip), 0 <= at < slip.at, 0 <= from < machine.state_count()
+  claim machine.through(slip, at, from)
+    == range_list(0, machine.state_count()).sum(to => machine.flow(slip, at, from, to))
+
+  group_by_next_state(machine, slip, example_order, at, from)
+  sum_scaled(
+    range_list(0, machine.state_count()),
+    machine.beginning_count(at, from),
+    to => machine.ways(example_order, at, from, to) * machine.onward(slip, at + 1, to),
+    to => machine.flow(slip, at, from, to),
+  )
+}
+
+proof fn flows_in(machine: Machine, slip: Slip, at: Int, to: Int) {
+  require 0 <= at
+  claim machine.through(slip, at + 1, to)
+    == range_list(0, machine.state_count()).sum(from => machine.flow(slip, at, from, to))
+
+  sum_scaled(
+    range_list(0, machine.state_count()),
+    machine.onward(slip, at + 1, to),
+    from => machine.beginning_count(at, from) * machine.ways(example_order, at, from, to),
+    from => machine.flow(slip, at, from, to),
+  )
+}
+
+// Every survivor passes through one state at each index, so each layer has the same total.
+proof fn layers_agree(machine: Machine, slip: Slip, at: Int) {
+  require machine.fits(slip), 0 <= at <= slip.at
+  decreases at
+  claim range_list(0, machine.state_count()).sum(state => machine.through(slip, at, state))
+    == machine.onward(slip, 0, 0)
+
+  states = range_list(0, machine.state_count())
+  if at == 0 {
+    sum_differs_at(states, 0, state => machine.through(slip, 0, state), _ => 0)
+    return
+  }
+
+  layers_agree(machine, slip, at - 1)
+  prove every from in states {
+    machine.through(slip, at - 1, from) == states.sum(to => machine.flow(slip, at - 1, from, to))
+  } by {
+    flows_out(machine, slip, at - 1, from)
+  }
+
+  prove every to in states {
+    machine.through(slip, at, to) == states.sum(from => machine.flow(slip, at - 1, from, to))
+  } by {
+    flows_in(machine, slip, at - 1, to)
+  }
+
+  sum_by_rows_or_columns(
+    states,
+    states,
+    (from, to) => machine.flow(slip, at - 1, from, to),
+    from => machine.through(slip, at - 1, from),
+    to => machine.through(slip, at, to),
+  )
+}
+
+proof fn paths_count_survivors(machine: Machine, slip: Slip) {
+  require machine.fits(slip)
+  claim slip.survivors()
+    == range_list(0, machine.state_count()).sum(state => machine.through(slip, slip.at, state))
+
+  survivors_go_by_state(machine, slip, [])
+  layers_agree(machine, slip, slip.at)
+}
