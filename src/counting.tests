@@ -82,3 +82,84 @@ test "modulus 11 misses a substitution only where it writes 10 as 0" {
   expect undetected.size > 0
   expect undetected.all(each_one => each_one.demonstration.meant.ends_with("0"))
 }
+
+// A second model, for lengths that are too long to try. It works from mod11's formula and not from
+// its table: only the weighted sum of the digits that a mistake leaves alone can matter.
+fn mod11_weight(at: Int, length: Int) -> Int { 2 + (length - 2 - at) % 6 }
+
+// Item s is how many ways there are to fill the body outside `from..to`, with a sum of s modulo 11.
+fn mod11_sums_outside(from: Int, to: Int, length: Int) -> List<i128> {
+  var ways = List.filled_by(11, sum => i128(Int(sum == 0)))
+  for at in 0..length - 1 {
+    if from <= at < to { continue }
+    var next = List.filled(11, i128(0))
+    for sum, count in ways {
+      for digit in 0..10 { next[(sum + digit * mod11_weight(at, length)) % 11] += count }
+    }
+
+    ways = next
+  }
+
+  ways
+}
+
+// Returns the check digit of the valid number that has these digits at `from`, if there is one.
+fn mod11_check_digit(other_sum: Int, digits: [Int], from: Int, length: Int) -> Int? {
+  var sum = other_sum, written: Int? = none
+  for i, digit in digits {
+    if from + i < length - 1 {
+      sum += digit * mod11_weight(from + i, length)
+    } else {
+      written = digit
+    }
+  }
+
+  check_digit = (11 - sum % 11) % 11 % 10
+  if written is none or written == check_digit { check_digit } else { none }
+}
+
+fn mod11_trial(kind: Kind, length: Int) -> (i128, List<(Int, Int, Int, Text)>) {
+  width = if kind is :swap { 2 } else { 1 }
+  var total: i128 = 0, undetected = List<(Int, Int, Int, Text)>()
+  for at in 0..=length - width {
+    ways = mod11_sums_outside(at, at + width, length)
+    for pair in 0..100 {
+      (a, b) = (pair / 10, pair % 10)
+      if a == b { continue }
+      var numbers: i128 = 0
+      for sum, count in ways {
+        meant = mod11_check_digit(sum, [a, b][..width], at, length) else continue
+        typed = mod11_check_digit(sum, [b, a][..width], at, length)
+        total += count
+        if typed is some(digit) and (digit == meant or at + width == length) { numbers += count }
+      }
+
+      if numbers > 0 { undetected.push((at, a, b, "{numbers}")) }
+    }
+  }
+
+  (total, undetected)
+}
+
+// The weights repeat after 6 digits of the body, and the counts outgrow 64 bits at 21.
+test "mod11's counts are what its formula gives, mistake by mistake" {
+  length = each(2, 5, 6, 7, 8, 9, 13, 14, 15, 30)
+  for tally in count(:mod11, length) {
+    (total, undetected) = mod11_trial(tally.kind, length)
+    expect tally.total.decimal() == "{total}"
+    expect undetected == tally.undetected.map(listed => {
+      mistake = listed.demonstration.mistake
+      (Int(mistake.at), Int(mistake.meant), Int(mistake.typed), listed.numbers.decimal())
+    })
+  }
+}
+
+// Its rows repeat after 8 digits of the body. Each of the 10^(n-1) valid numbers has 9
+// substitutions in each place, and 9 in 10 have different digits in any two neighboring places.
+test "Verhoeff's counts, on either side of where its rows repeat" {
+  length = each(3..=18)
+  tallies = count(:verhoeff, length)
+  expect tallies.all(tally => tally.undetected.is_empty())
+  expect tallies[0].total.decimal() == "{9 * length}{"0".repeat(length - 1)}"
+  expect tallies[1].total.decimal() == "{9 * (length - 1)}{"0".repeat(length - 2)}"
+}
