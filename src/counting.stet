@@ -22,8 +22,7 @@ pub data Undetected { numbers: Nat, demonstration: Demonstration }
 // `total` counts each valid number once for each mistake of this kind that can be made in it.
 pub data Tally { kind: Kind, total: Nat, undetected: List<Undetected> }
 
-// The counts are what trying every number gives, and each mistake that's ever missed is listed
-// once.
+// The counts are what trying every number gives, and each mistake that's missed is listed once.
 pub spec fn Tally.is_exact(self, scheme: Scheme, length: Int) -> Bool {
   any all: List<Mistake> {
     mistakes.are_all_of(all, @kind, length) and @counts(all, scheme, length)
@@ -34,10 +33,13 @@ spec fn Tally.counts(self, all: [Mistake], scheme: Scheme, length: Int) -> Bool 
   @total.value() == all.sum(mistake => chances(scheme, length, mistake))
     and @undetected.map(listed => listed.demonstration.mistake)
       == all.filter(mistake => misses(scheme, length, mistake) > 0)
-    and every listed in @undetected {
-      shown = listed.demonstration
-      listed.numbers.value() == misses(scheme, length, shown.mistake) and shown.scheme == scheme
-    }
+    and every listed in @undetected { listed.is_exact(scheme, length) }
+}
+
+spec fn Undetected.is_exact(self, scheme: Scheme, length: Int) -> Bool {
+  @numbers.value() == misses(scheme, length, @demonstration.mistake)
+    and @demonstration.scheme == scheme
+    and @demonstration.meant.size == length
 }
 
 // Zero is tried last so that examples avoid leading zeros, which would bring in the old bug.
@@ -95,16 +97,11 @@ fn Machine.beginnings(self) -> List<List<Runs>> {
 
     var layer = List.filled(@state_count(), Runs {})
     for state, before in layers[at] {
-      invariant layer.size == @state_count()
-        and every to, runs in layer { runs.count.value() == @inflow(at, state, to) }
+      invariant @is_fed_up_to(layer, at, state, [])
 
       if before.count.is_zero() { continue }
       for tried, digit in example_order {
-        invariant layer.size == @state_count() and every to, runs in layer {
-          runs.count.value()
-            == @inflow(at, state, to)
-              + before.count.value() * @ways(example_order[..tried], at, state, to)
-        }
+        invariant @is_fed_up_to(layer, at, state, example_order[..tried])
 
         next = @next(state, digit, at) else panic("only a check digit can be wrong")
         layer[next].add(before.count, () => "{before.example}{digit}")
@@ -142,6 +139,7 @@ fn Machine.endings(self) -> List<List<List<Runs>>> {
           next_b = @next(b, digit, at) else continue
           after = layers[at + 1][next_a][next_b]
           if not after.count.is_zero() {
+            proof ending_grows(self, digit, after.example, at, a, b)
             layer[a][b].add(after.count, () => "{digit}{after.example}")
           }
         }
@@ -162,17 +160,20 @@ fn Paths.valid_either_way(self, at: Size, meant: Digits, typed: Digits) -> Runs 
   proved require meant.size == typed.size and at + meant.size <= @machine.length
   spec slip = Slip { scheme: @machine.scheme, length: @machine.length, at, meant, typed }
   claim result.count.value() == slip.survivors()
+  claim if result.count.value() > 0 { @machine.survives(result.example, slip) }
 
   proof paths_count_survivors(@machine, slip)
   var numbers = Runs {}
   for state, before in @beginnings[at] {
     invariant numbers.count.value() == range_list(0, state).sum(s => @machine.through(slip, at, s))
+    invariant if numbers.count.value() > 0 { @machine.survives(numbers.example, slip) }
 
     a = @machine.run(state, meant, at) else continue
     b = @machine.run(state, typed, at) else continue
     after = @endings[at + meant.size][a][b]
     count = before.count.mul(after.count)
     if not count.is_zero() {
+      proof example_survives(@machine, slip, before.example, after.example)
       numbers.add(count, () => "{before.example}{meant}{after.example}")
     }
   }
@@ -185,16 +186,16 @@ fn Paths.tally(self, kind: Kind) -> Tally {
   spec length = @machine.length
   claim result.kind == kind and result.is_exact(scheme, length)
 
+  // Every example passes its check, so the panic below can't happen.
+  claim every Demonstration.of(_, _, _, _) returned shown { shown is not none }
+
   var total = Nat.zero(), undetected = List<Undetected>()
   all = mistakes.all_of(kind, @machine.length)
   for done, mistake in all {
     invariant total.value() == all[..done].sum(mistake => chances(scheme, length, mistake))
     invariant undetected.map(listed => listed.demonstration.mistake)
       == all[..done].filter(mistake => misses(scheme, length, mistake) > 0)
-    invariant every listed in undetected {
-      shown = listed.demonstration
-      listed.numbers.value() == misses(scheme, length, shown.mistake) and shown.scheme == scheme
-    }
+    invariant every listed in undetected { listed.is_exact(scheme, length) }
 
     prove all.count_of(mistake) > 0
     meant = mistake.meant_digits()

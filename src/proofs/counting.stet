@@ -38,12 +38,14 @@ proof fn dead_stays_dead(machine: Machine, from: Int, digits: [u8], at: Int, cou
   }
 }
 
-proof fn reached_in_two(machine: Machine, start: [u8], rest: [u8]) {
+proof fn reached_in_two(machine: Machine, from: Int, start: [u8], rest: [u8], at: Int) {
   decreases rest.size
-  claim machine.reached(0, start + rest, 0)
-    == machine.reached(machine.reached(0, start, 0), rest, start.size)
+  claim machine.reached(from, start + rest, at)
+    == machine.reached(machine.reached(from, start, at), rest, at + start.size)
 
-  if rest.size > 0 { reached_in_two(machine, start, rest[..rest.size - 1]) }
+  if rest.size > 0 {
+    reached_in_two(machine, from, start, rest[..rest.size - 1], at)
+  }
 }
 
 spec fn are_digits(run: [u8]) -> Bool {
@@ -99,14 +101,15 @@ spec fn Machine.is_filled_to(
 ) -> Bool {
   layer.size == @state_count() and every i in 0..layer.size {
     layer[i].size == @state_count() and every j in 0..layer[i].size {
-      layer[i][j].count.value()
-        == if i < a or (i == a and j < b) {
-          @ending_count(at, i, j)
-        } else if i == a and j == b {
-          so_far
-        } else {
-          0
-        }
+      count = if i < a or (i == a and j < b) {
+        @ending_count(at, i, j)
+      } else if i == a and j == b {
+        so_far
+      } else {
+        0
+      }
+
+      layer[i][j].count.value() == count and @has_ending(layer[i][j], at, i, j)
     }
   }
 }
@@ -162,14 +165,23 @@ spec fn Machine.beginning_count(self, at: Int, to: Int) -> Int {
   })
 }
 
-// The part of the next layer's count that comes by way of the first few states.
+// The layer after `at` has the runs that come through earlier states, or this one by these digits.
+spec fn Machine.is_fed_up_to(self, layer: [Runs], at: Int, state: Int, digits: [Digit]) -> Bool {
+  layer.size == @state_count() and every to, runs in layer {
+    runs.count.value()
+        == @inflow(at, state, to) + @beginning_count(at, state) * @ways(digits, at, state, to)
+      and @has_beginning(runs, at + 1, to)
+  }
+}
+
 spec fn Machine.inflow(self, at: Int, states: Int, to: Int) -> Int {
   range_list(0, states).sum(from => @beginning_count(at, from) * @ways(example_order, at, from, to))
 }
 
 spec fn Machine.is_beginning_layer(self, layer: [Runs], at: Int) -> Bool {
-  layer.size == @state_count()
-    and every state, runs in layer { runs.count.value() == @beginning_count(at, state) }
+  layer.size == @state_count() and every state, runs in layer {
+    runs.count.value() == @beginning_count(at, state) and @has_beginning(runs, at, state)
+  }
 }
 
 spec fn Machine.are_beginnings(self, layers: [List<Runs>]) -> Bool {
@@ -209,8 +221,8 @@ proof fn survivors_go_by_state(machine: Machine, slip: Slip, start: [u8]) {
   at = start.size
   if at == slip.at {
     endings_go_by_states(machine, start + slip.meant, start + slip.typed)
-    reached_in_two(machine, start, slip.meant)
-    reached_in_two(machine, start, slip.typed)
+    reached_in_two(machine, 0, start, slip.meant, 0)
+    reached_in_two(machine, 0, start, slip.typed, 0)
     return
   }
 
@@ -323,4 +335,68 @@ proof fn paths_count_survivors(machine: Machine, slip: Slip) {
 
   survivors_go_by_state(machine, slip, [])
   layers_agree(machine, slip, slip.at)
+}
+
+// If there are any runs, their example is `at` digits that lead from the start to this state.
+spec fn Machine.has_beginning(self, runs: Runs, at: Int, state: Int) -> Bool {
+  example = runs.example
+  runs.count.value() == 0
+    or (are_digits(example) and example.size == at and @reached(0, example, 0) == state)
+}
+
+// These digits, from index `at`, finish a valid number from both states.
+spec fn Machine.is_ending(self, digits: [u8], at: Int, a: Int, b: Int) -> Bool {
+  opaque
+
+  are_digits(digits)
+    and digits.size == @length - at
+    and @reached(a, digits, at) == 0
+    and @reached(b, digits, at) == 0
+}
+
+spec fn Machine.has_ending(self, runs: Runs, at: Int, a: Int, b: Int) -> Bool {
+  runs.count.value() == 0 or @is_ending(runs.example, at, a, b)
+}
+
+proof fn ending_grows(machine: Machine, digit: Digit, rest: [u8], at: Int, a: Int, b: Int) {
+  require machine.is_ending(rest, at + 1, machine.moved(a, digit, at), machine.moved(b, digit, at))
+  claim machine.is_ending("{digit}" + rest, at, a, b)
+
+  prove "{digit}" == followed_by([], digit)
+
+  reached_in_two(machine, a, followed_by([], digit), rest, at)
+  reached_in_two(machine, b, followed_by([], digit), rest, at)
+}
+
+// The number is valid, has the meant digits, and stays valid after the slip.
+spec fn Machine.survives(self, number: [u8], slip: Slip) -> Bool {
+  end = slip.at + slip.meant.size
+  are_digits(number)
+    and 0 <= slip.at <= end <= number.size == @length
+    and number[slip.at..end] == slip.meant
+    and table_of(@scheme).passes(number)
+    and table_of(@scheme).passes(number[..slip.at] + slip.typed + number[end..])
+}
+
+proof fn example_survives(machine: Machine, slip: Slip, before: [u8], after: [u8]) {
+  spec end = slip.at + slip.meant.size
+  spec state = machine.reached(0, before, 0)
+
+  spec a = machine.reached(state, slip.meant, slip.at)
+  spec b = machine.reached(state, slip.typed, slip.at)
+
+  require machine.fits(slip), are_digits(before), before.size == slip.at
+  require machine.is_ending(after, end, a, b)
+
+  claim machine.survives(before + slip.meant + after, slip)
+
+  unfold machine.is_ending(after, end, a, b)
+  reached_in_two(machine, 0, before, slip.meant, 0)
+  reached_in_two(machine, 0, before, slip.typed, 0)
+  reached_in_two(machine, 0, before + slip.meant, after, 0)
+  reached_in_two(machine, 0, before + slip.typed, after, 0)
+  valid_numbers_reach_zero(machine, before + slip.meant + after)
+  valid_numbers_reach_zero(machine, before + slip.typed + after)
+  number = before + slip.meant + after
+  prove number[..slip.at] == before and number[end..] == after
 }
