@@ -4,9 +4,10 @@ import io
 import system
 import ./checking
 import ./comparison
-import ./counting { Length }
+import ./counting { Length, Tally }
 import ./entries { BadLine, Entry }
 import ./exceptions { Exceptions }
+import ./mistakes { Kind }
 import ./numbers { Number, Scheme }
 import ./schemes
 import ./tally_report
@@ -111,6 +112,8 @@ fn complete(bodies: [Entry]) -> u8 {
 }
 
 fn count_mistakes(options: MistakesOptions) -> u8 {
+  claim if succeeds { did_count_mistakes(options) and result == 0 }
+
   print(tally_report.text_of(counting.count(options.scheme, options.length)))
   0
 }

@@ -197,6 +197,22 @@ test "check accepts both numbers of every pair that mistakes prints" with scenar
   })
 }
 
+test "each printed pair differs by just the mistake that its line names" with scenarios {
+  scheme = each("luhn", "mod11", "weighted731")
+  with_tool(() => {
+    output = run_command("mistakes {scheme} 9").stdout
+    pairs = output.lines().filter(line => line.starts_with("  "))
+    expect pairs.size > 0
+    for line in pairs {
+      ["at", "digit", place, was, "typed", "as", now, "in", _, _, meant, "->", typed] =
+        line.replace(",", "").words().map(word => "{word}") else panic("unexpected line")
+      at = (place.to_int() else panic("a place is a number")) - 1
+      expect meant[at..].starts_with(was) and was != now
+      expect typed == "{meant[..at]}{now}{meant[at + was.size..]}"
+    }
+  })
+}
+
 test "mistakes needs a scheme and room for a check digit" with scenarios {
   with_tool(() => {
     result = run_command(each("mistakes luhn 1", "mistakes luhn -3", "mistakes isbn 10"))

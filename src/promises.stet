@@ -57,11 +57,20 @@ spec fn did_check(file: cli.FileOrDash, list_file: cli.File?, exit_code: u8) -> 
   }
 }
 
+spec fn did_count_mistakes(options: MistakesOptions) -> Bool {
+  any tallies: List<Tally> {
+    tallies.map(tally => tally.kind) == [Kind.substitution, :swap]
+      and (every tally in tallies { tally.is_exact(options.scheme, options.length) })
+      and io.printed() == tally_report.wording_of(tallies)
+  }
+}
+
 spec fn was_carried_out(command: Command, exit_code: u8) -> Bool {
   match command {
     :compare(file) => did_compare(file, exit_code)
     :check(file, options) => did_check(file, options.exceptions, exit_code)
     :exceptions(file) => did_list_exceptions(file) and exit_code == 0
-    :complete(_) | :mistakes(_) => true
+    :complete(_) => true
+    :mistakes(options) => did_count_mistakes(options) and exit_code == 0
   }
 }
