@@ -7,6 +7,7 @@ import ./comparison
 import ./counting { Length, Tally }
 import ./entries { BadLine, Entry }
 import ./exceptions { Exceptions }
+import ./legacy { Legacy }
 import ./mistakes { Kind }
 import ./numbers { Number, Scheme }
 import ./schemes
@@ -100,11 +101,19 @@ fn check(file: cli.FileOrDash, list_file: cli.File?) -> u8 {
   if outcome.has_refusals { 1 } else { 0 }
 }
 
-fn complete(bodies: [Entry]) -> u8 {
+fn complete(file: cli.FileOrDash) -> u8 {
+  claim if succeeds { did_complete(file) and result == 0 }
+
+  bodies = read_entries(file)
   var output = ""
-  for entry in bodies {
+  spec var numbers = List<Number>()
+  for at, entry in bodies {
+    invariant are_completions_of(bodies[..at], numbers) and output == listing(numbers)
+
     body = entry.number() else fail Failure.bad_input("line {entry.line_number}: it isn't a number")
-    output.add("{schemes.complete(body)}\n")
+    number = schemes.complete(body)
+    spec numbers = numbers + [number]
+    output.add("{number}\n")
   }
 
   print(output)
@@ -120,12 +129,13 @@ fn count_mistakes(options: MistakesOptions) -> u8 {
 
 fn run(command: Command) -> u8 {
   claim if succeeds { was_carried_out(command, result) }
+  claim if fails { had_cause_to_fail(command) }
 
   match command {
     :compare(issued) => compare(issued)
     :exceptions(issued) => list_exceptions(issued)
     :check(numbers, options) => check(numbers, options.exceptions)
-    :complete(bodies) => complete(read_entries(bodies))
+    :complete(bodies) => complete(bodies)
     :mistakes(options) => count_mistakes(options)
   }
 }
@@ -142,6 +152,7 @@ fn main() -> u8 {
     }
   }
 
+  claim result <= 1 or cli.read<Command> failed _ or run failed _
   claim run.calls.size <= 1
 
   // Nothing is printed around its output. Those two only print --help, in place of a command.

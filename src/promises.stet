@@ -57,6 +57,29 @@ spec fn did_check(file: cli.FileOrDash, list_file: cli.File?, exit_code: u8) -> 
   }
 }
 
+// Each number is valid, and is its entry's cleaned body with one more digit.
+spec fn are_completions_of(bodies: [Entry], numbers: [Number]) -> Bool {
+  numbers.size == bodies.size and every at, number in numbers {
+    schemes.is_valid(number)
+      and number.scheme == bodies[at].scheme
+      and any Legacy.clean(typed) returned some(body) {
+        typed == bodies[at].typed and number.digits[..number.digits.size - 1] == body
+      }
+  }
+}
+
+spec fn listing(numbers: [Number]) -> List<u8> {
+  numbers.flat_map(number => "{number.scheme.name} {number.digits}\n".bytes)
+}
+
+spec fn did_complete(file: cli.FileOrDash) -> Bool {
+  any bodies: List<Entry> {
+    were_read_from(file, bodies) and any numbers: List<Number> {
+      are_completions_of(bodies, numbers) and io.printed() == listing(numbers)
+    }
+  }
+}
+
 spec fn did_count_mistakes(options: MistakesOptions) -> Bool {
   any tallies: List<Tally> {
     tallies.map(tally => tally.kind) == [Kind.substitution, :swap]
@@ -70,7 +93,18 @@ spec fn was_carried_out(command: Command, exit_code: u8) -> Bool {
     :compare(file) => did_compare(file, exit_code)
     :check(file, options) => did_check(file, options.exceptions, exit_code)
     :exceptions(file) => did_list_exceptions(file) and exit_code == 0
-    :complete(_) => true
+    :complete(file) => did_complete(file) and exit_code == 0
     :mistakes(options) => did_count_mistakes(options) and exit_code == 0
   }
+}
+
+// A command that always gave up would keep the promises above, so these are its only excuses.
+spec fn had_cause_to_fail(command: Command) -> Bool {
+  io.reader_or_stdin failed _
+    or io.Reader.read_all failed _
+    or entries.parse_all failed _
+    or io.read failed _
+    or Exceptions.from_json failed _
+    or (command is :complete(_) and Legacy.clean returned none)
+    or io.with_stdout failed _
 }
