@@ -10,6 +10,22 @@ test "cleaning drops separators, reads look-alike letters and keeps leading zero
   expect clean(each("", " - ", "12x3", "+12", "1é2", "１２")) is none
 }
 
+// Rule 6 rests on the cleaning staying as it was, for every byte that can be typed.
+test "cleaning skips, reads or refuses each byte as it always did" {
+  for code in 1..=255 {
+    byte = u8(code)
+    expected: Digits? = match byte {
+      ' ' | '\t' | '-' | '.' | '/' => "23"
+      'O' | 'o' => "203"
+      'I' | 'l' => "213"
+      '0'..='9' => "2{Char(byte)}3"
+      else => none
+    }
+
+    expect Legacy.clean(['2', byte, '3']) == expected
+  }
+}
+
 test "published examples are accepted, and with no other check digit" {
   (scheme, body, check_digit) = each(
     (Scheme.luhn, "7992-7398-71", 3),

@@ -120,3 +120,29 @@ test "the tables give what the published formulas do" (
     }
   }
 }
+
+// Issued numbers depend on the bug, so mending it in legacy/ would leave them off the list.
+test "the old module gives what the formulas do once the leading zeros are dropped" (
+  scheme: Scheme,
+  drawn: List<Digit>,
+) {
+  body = drawn[drawn.find_where(digit => digit != 0) else drawn.size..]
+  for zeros in 1..=9 {
+    for last in 0..10 {
+      expect old_accepts(scheme, "{"0".repeat(zeros)}{text_of(body)}{last}")
+        == passes_formula(scheme, body, last)
+    }
+  }
+}
+
+// Generated numbers are short, so they'd miss a buffer or a counter that's too small.
+test "old and new agree on long numbers" {
+  scheme = each(Scheme.all)
+  body = List.filled_by(each(255, 256, 257, 70_000), at => Digit((at * at / 7 + 1) % 10))
+  for last in 0..10 {
+    number = "{text_of(body)}{last}"
+    expect new_accepts(scheme, number) == passes_formula(scheme, body, last)
+    expect old_accepts(scheme, number) == new_accepts(scheme, number)
+    expect Legacy.clean(copy number.bytes) == number
+  }
+}
