@@ -69,8 +69,6 @@ pub proof fn one_pair_is_a_miss(scheme: Scheme, mistake: Mistake, meant: [u8], t
 
   slip = slip_of(scheme, meant.size, mistake)
   end = slip.at + slip.meant.size
-  prove meant[..slip.at] + slip.meant == meant[..end]
-  prove meant[..slip.at] + slip.typed == typed[..end]
   one_ending_counts(scheme, meant, typed, end)
   one_start_counts(slip, meant[..slip.at], 0)
 }

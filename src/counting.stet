@@ -79,7 +79,6 @@ fn Machine.run(self, from: State, digits: Digits, at: Size) -> State? {
   for i in 0..digits.size {
     invariant state == @reached(from, digits[..i], at)
 
-    proof dead_stays_dead(self, from, digits, at, i + 1)
     state = try @next(state, digit_at(digits, i), at + i)
   }
 

@@ -63,7 +63,6 @@ pub fn parse_all(contents: [u8]) -> List<Entry> {
   var all = List<Entry>()
   for at, line in lines {
     invariant stand_for(all, lines[..at])
-    invariant every earlier in lines[..at] { is_well_formed(earlier) }
 
     if parse(line, at + 1) is some(entry) { all.push(entry) }
   }

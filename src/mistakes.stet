@@ -84,11 +84,7 @@ pub fn all_of(kind: Kind, length: Size) -> List<Mistake> {
   places = if kind is :swap { length - 1 } else { length }
   var all = List<Mistake>()
   for at in 0..places {
-    invariant are_all_before(all, kind, at, 0, 0)
-
     for meant in 0..10 {
-      invariant are_all_before(all, kind, at, meant, 0)
-
       for typed in 0..10 {
         invariant are_all_before(all, kind, at, meant, typed)
 

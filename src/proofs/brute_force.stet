@@ -10,8 +10,6 @@ proof fn one_ending_counts(scheme: Scheme, meant: [u8], typed: [u8], at: Int) {
 
   if at == meant.size { return }
   one_ending_counts(scheme, meant, typed, at + 1)
-  prove followed_by(meant[..at], meant[at] - '0') == meant[..at + 1]
-  prove followed_by(typed[..at], meant[at] - '0') == typed[..at + 1]
   (a, b) = (meant[..at], typed[..at])
   sum_without(range_list(0, 10), meant[at] - '0', digit => {
     shared_endings(scheme, followed_by(a, digit), followed_by(b, digit), meant.size - at - 1)
@@ -25,7 +23,6 @@ proof fn one_start_counts(slip: Slip, start: [u8], at: Int) {
 
   if at == start.size { return }
   one_start_counts(slip, start, at + 1)
-  prove followed_by(start[..at], start[at] - '0') == start[..at + 1]
   before = start[..at]
   sum_without(
     range_list(0, 10),

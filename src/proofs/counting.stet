@@ -26,18 +26,6 @@ spec fn Machine.reached(self, from: Int, digits: [u8], at: Int) -> Int {
   @moved(@reached(from, digits[..last], at), digits[last] - '0', at + last)
 }
 
-proof fn dead_stays_dead(machine: Machine, from: Int, digits: [u8], at: Int, count: Int) {
-  require 0 <= count <= digits.size
-  decreases digits.size
-  claim if machine.reached(from, digits[..count], at) == dead {
-    machine.reached(from, digits, at) == dead
-  }
-
-  if count < digits.size {
-    dead_stays_dead(machine, from, digits[..digits.size - 1], at, count)
-  }
-}
-
 proof fn reached_in_two(machine: Machine, from: Int, start: [u8], rest: [u8], at: Int) {
   decreases rest.size
   claim machine.reached(from, start + rest, at)
@@ -221,6 +209,8 @@ proof fn survivors_go_by_state(machine: Machine, slip: Slip, start: [u8]) {
   at = start.size
   if at == slip.at {
     endings_go_by_states(machine, start + slip.meant, start + slip.typed)
+
+    // Both numbers go on from the state that their shared start reaches.
     reached_in_two(machine, 0, start, slip.meant, 0)
     reached_in_two(machine, 0, start, slip.typed, 0)
     return
@@ -390,13 +380,10 @@ proof fn example_survives(machine: Machine, slip: Slip, before: [u8], after: [u8
 
   claim machine.survives(before + slip.meant + after, slip)
 
-  unfold machine.is_ending(after, end, a, b)
   reached_in_two(machine, 0, before, slip.meant, 0)
   reached_in_two(machine, 0, before, slip.typed, 0)
   reached_in_two(machine, 0, before + slip.meant, after, 0)
   reached_in_two(machine, 0, before + slip.typed, after, 0)
   valid_numbers_reach_zero(machine, before + slip.meant + after)
   valid_numbers_reach_zero(machine, before + slip.typed + after)
-  number = before + slip.meant + after
-  prove number[..slip.at] == before and number[end..] == after
 }
