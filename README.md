@@ -42,20 +42,37 @@ The exit code is 1 if `compare` found a difference or `check` refused a number, 
 - legacy/ is the old module. src/legacy.stet and src/legacy.c call it, in a sandbox.
 - src/schemes.stet declares the tables, and src/tables.stet is the one routine that reads them.
 - src/exceptions.stet makes and applies the list, and src/counting.stet counts mistakes.
+- src/promises.stet says what each command promises, and src/brute_force.stet what a count of mistakes means. The lemmas behind the counts are in src/proofs/.
 - NOTES.md has the rules, and what was decided where the spec is silent.
 
 ## What's proved
-Here "valid" means that the scheme's table accepts the number.
-- **No issued number is locked out.** The old module is asked about every issued number that was read. Each one that it accepts is valid or is on the printed list.
-- **The list has nothing else on it,** and its JSON reads back as the same list.
+Here "valid" means that the scheme's table accepts the number. What's said of a command holds for each run of it that exits with 0 or 1, from the files and options that it was given to all that it prints on standard output.
+- **No line is lost.** Each line that isn't blank is read once and in order, with its own scheme, text and line number. A file is refused only if such a line isn't a scheme and then text with no zero byte.
+- **No issued number is locked out.** `exceptions` asks the old module about every line. Each number that it accepts is valid or is on the printed list.
+- **The list has nothing else on it,** and reading the printed JSON gives the same list.
 - **An exception covers only that exact number:** the same scheme and the same digits, leading zeros included.
-- Checking never asks the old module's schemes, skips no number that was read, and notes a refusal exactly when something isn't a number, or is neither valid nor listed.
-- Completing a body keeps its digits, and gives a valid number.
+- **`check` prints the right verdict for each line,** word for word, by the table and by the list in the file that `--exceptions` names. It exits with 1 exactly when one is a refusal, and never asks the old module's schemes.
+- **`compare` prints a line for each difference and no other.** Each total is the number of lines with that outcome, and the totals add up to the numbers read. It exits with 1 exactly when there's a difference.
+- **The counts that `mistakes` prints are exact,** for every scheme and length: they're what trying every number would give. A mistake that turns any valid number into another has one line, and no other mistake has one.
+- **Each of those lines shows its mistake.** Its two numbers are valid, have the length that was asked for, and differ by just the digits that the line names, at the place that it names. The search for them always finds such a pair.
+- `complete` prints each cleaned body with one more digit, and that number is valid.
+- A command gives up only if reading or printing fails, a line or the list is refused, or `complete` is given something that isn't a number.
+
+### Where the proofs stop
+- They take the old module's answers as they come, and say nothing about the C code. Text that its cleaning refuses counts as refused by both, without asking its schemes.
+- They take the tables, and the step that reads one digit by a table, as the meaning of "valid". A wrong entry would leave every proof true.
+- They start after the command line is parsed, and rely on Stet's libraries for files, JSON and big numbers.
+- They don't rule out a run that panics or runs out of memory, which ends with another exit code.
 
 ## What's checked at run time
-The two numbers for each undetected mistake are checked on every run: both have to be valid, and differ by just that mistake. If they didn't, the program would stop without reporting anything. That check is proved right, but the search for the numbers is only tested.
+- What the C code returns for a cleaned number, and each number in an exception list, has to be digits.
+- If the old module accepted text that its own cleaning refused, `exceptions` would stop without printing a list.
+- The two numbers for each undetected mistake are still checked on every run, though that check is proved to pass.
 
 ## What's only tested
-- The C code, and that the tables match both the published formulas and, apart from the bug, the old module.
-- That the counts are exact and leave no mistake out. They're compared with trying every number of up to 5 digits, and with the schemes' known properties at 40 digits.
-- Reading the input's lines, blaming a difference on the bug, the wording of the reports, and the exit codes.
+- The C code: the cleaning of every byte, and the bug's exact effect.
+- That the tables match the published formulas and, apart from the bug, the old module. That's on every number of up to four digits with no leading zero, on generated numbers, and on some of 70,000 digits.
+- The words for `compare`'s outcomes, and whether it blames a difference on the bug.
+- Parsing the command line, the messages on standard error, and the exit code of a run that gives up.
+
+The counts are tested as well as proved, in case the claim is wrong: against trying every number of up to 5 digits, against `mod11`'s formula at lengths up to 30, and against the schemes' known properties at lengths up to 40.

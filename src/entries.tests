@@ -44,3 +44,6 @@ test "blank lines keep their numbers, and neither a line's end nor a byte order 
 expect lines_read(each("", "\u{feff}", "\n")).is_empty()
 expect lines_read("luhn 18\nluhn 18") == [(1, "luhn 18"), (2, "luhn 18")]
 expect parse_all("luhn 18\n\nisbn 1\nisbn 2") fails BadLine { line_number: 3, .. }
+
+// A CR with no LF after it is part of the text, which the cleaning then refuses.
+expect lines_read("luhn 18\rluhn 26\r") == [(1, "luhn 18\rluhn 26\r")]
