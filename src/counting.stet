@@ -167,6 +167,13 @@ fn Paths.valid_either_way(self, at: Size, meant: Digits, typed: Digits) -> Runs 
     invariant numbers.count.value() == range_list(0, state).sum(s => @machine.through(slip, at, s))
     invariant if numbers.count.value() > 0 { @machine.survives(numbers.example, slip) }
 
+    // This state's term of the sum. Spelling it out makes the proof much quicker.
+    prove @machine.through(slip, at, state)
+      == before.count.value() * @machine.ending_count(
+        at + meant.size,
+        @machine.reached(state, meant, at),
+        @machine.reached(state, typed, at),
+      )
     a = @machine.run(state, meant, at) else continue
     b = @machine.run(state, typed, at) else continue
     after = @endings[at + meant.size][a][b]
