@@ -27,9 +27,10 @@ spec fn spells(line: [u8], scheme: Scheme, typed: [u8]) -> Bool {
     and (typed.size == 0 or typed[0] is ' ' | '\t')
 }
 
+// This doesn't use Typed, so that a new limit on that type can't excuse refusing more lines.
 spec fn is_well_formed(line: [u8]) -> Bool {
   is_all_blank(line) or any scheme: Scheme {
-    any typed: Typed { spells(line, scheme, typed) }
+    any typed: List<u8> { spells(line, scheme, typed) and not typed.has(0) }
   }
 }
 

@@ -94,6 +94,7 @@ fn list_exceptions(file: cli.FileOrDash) -> u8 {
 
 fn check(file: cli.FileOrDash, list_file: cli.File?) -> u8 {
   claim if succeeds { did_check(file, list_file, result) }
+  claim Legacy.accepts never called
 
   numbers = read_entries(file)
   outcome = checking.check_all(numbers, read_exceptions(list_file))
