@@ -36,7 +36,7 @@ Make the exception list once, as JSON, and check numbers with it from then on. `
       at digit 2, 09 typed as 90, in 1 number: 109 -> 190
       at digit 2, 90 typed as 09, in 1 number: 190 -> 109
 
-The exit code is 1 if `compare` found a difference or `check` refused a number, and 2 for a bad argument or file. A million numbers take 2 or 3 seconds, and so do the mistakes for a length of 1,000.
+The exit code is 1 if `compare` found a difference or `check` refused a number, 2 for a bad argument or file, and 3 if the output couldn't be written. A million numbers take 2 or 3 seconds, and so do the mistakes for a length of 1,000.
 
 ## Where things are
 - legacy/ is the old module. src/legacy.stet and src/legacy.c call it, in a sandbox.

@@ -25,5 +25,13 @@ expect_text out 'line 2: weighted731 0123: accepted only by the old module'
 expect_exit 2 "$PROGRAM" compare missing
 expect_text err 'no such file or folder'
 
+# Output that was lost mustn't look like a result.
+onto_full_disk() { "$@" > /dev/full; }
+for command in 'compare issued' 'exceptions issued' 'check issued' 'complete issued' 'mistakes luhn 3'
+do
+  expect_exit 3 onto_full_disk "$PROGRAM" $command
+  expect_text err 'the output is incomplete'
+done
+
 expect_exit 0 "$PROGRAM" --help
 expect_text out usage
