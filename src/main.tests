@@ -238,3 +238,11 @@ test "a reader that goes away ends the tool with 141" with scenarios {
     expect process.wait_for_exit(1m) == 141
   })
 }
+
+test "a file whose lines end with CR alone isn't taken for one line" with scenarios {
+  command = each("compare", "exceptions", "check", "complete")
+  with_tool(() => {
+    expect run_command("{command} -", input: "weighted731 0123\rverhoeff 00\r")
+      == failure("line 1: the line has a line break in it that isn't LF or CR LF")
+  })
+}
