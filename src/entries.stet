@@ -4,6 +4,14 @@ import ./numbers { Number, Scheme }
 
 const blank = ascii_set(" \t")
 
+// What ends a line in one system or another: LF, CR, VT, FF, NEL, and Unicode's two separators.
+fn has_line_break(text: [u8]) -> Bool {
+  text.any(byte => byte is '\n' | '\r' | 0x0b | 0x0c)
+    or text.contains("\u{85}")
+    or text.contains("\u{2028}")
+    or text.contains("\u{2029}")
+}
+
 pub data Entry { line_number: Int, scheme: Scheme, typed: Typed }
 
 pub table Problem | message: Str {
@@ -17,7 +25,8 @@ spec fn is_all_blank(text: [u8]) -> Bool {
   every byte in text { byte is ' ' | '\t' }
 }
 
-// The line is any blanks, the scheme's name and then all of `typed`, which starts a new word.
+// The line is any blanks, the scheme's name and then all of `typed`, which starts a new word. It's
+// really one line, since the cleaning would refuse a line break and the numbers on both its sides.
 spec fn spells(line: [u8], scheme: Scheme, typed: [u8]) -> Bool {
   start = line.size - typed.size - scheme.name.size
   start >= 0
@@ -25,6 +34,7 @@ spec fn spells(line: [u8], scheme: Scheme, typed: [u8]) -> Bool {
     and line[start..line.size - typed.size] == scheme.name
     and line[line.size - typed.size..] == typed
     and (typed.size == 0 or typed[0] is ' ' | '\t')
+    and not has_line_break(typed)
 }
 
 // This doesn't use Typed, so that a new limit on that type can't excuse refusing more lines.

@@ -45,5 +45,29 @@ expect lines_read(each("", "\u{feff}", "\n")).is_empty()
 expect lines_read("luhn 18\nluhn 18") == [(1, "luhn 18"), (2, "luhn 18")]
 expect parse_all("luhn 18\n\nisbn 1\nisbn 2") fails BadLine { line_number: 3, .. }
 
+table Ending          | text: Str  | is_supported: Bool {
+  lf                  | "\n"       | true
+  cr_lf               | "\r\n"     | true
+  cr                  | "\r"       | false
+  cr_cr_lf            | "\r\r\n"   | false
+  vertical_tab        | "\u{b}"    | false
+  form_feed           | "\u{c}"    | false
+  next_line           | "\u{85}"   | false
+  line_separator      | "\u{2028}" | false
+  paragraph_separator | "\u{2029}" | false
+}
+
+test "however its lines end, a file gives every number in it or is refused" (
+  lines: List<(Scheme, u32, Ending)>,
+) {
+  contents = lines.map(((scheme, n, ending)) => "{scheme.name} {n}{ending.text}").join("")
+  if lines.find_where(((_, _, ending)) => not ending.is_supported) is some(at) {
+    expect parse_all(contents) fails BadLine { line_number: at + 1, .. }
+  } else {
+    expect parse_all(contents).map(entry => (entry.scheme, "{entry.typed.utf8_lossy()}"))
+      == lines.map(((scheme, n, _)) => (scheme, " {n}"))
+  }
+}
+
 // A CR with no LF after it is part of the text, which the cleaning then refuses.
 expect lines_read("luhn 18\rluhn 26\r") == [(1, "luhn 18\rluhn 26\r")]
