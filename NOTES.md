@@ -5,7 +5,6 @@
 - **What is the bug?** The old module drops leading zeros before it calculates. That changes nothing in Luhn or modulus 11, but gives other check digits in 7-3-1 and Verhoeff.
 - **What is "that exact number"?** Its scheme and its digits after cleaning, leading zeros included. So an exception for `0123` also covers `01-23`, which the old module couldn't tell from it, but not `00123`.
 - **Should the counts of mistakes include the exceptions?** They don't, since the spec counts them "from those tables". A slip that happens to give a listed number is accepted and isn't counted.
-- **Should a stray CR stop the run?** It doesn't. It's part of its line's text, which the cleaning refuses. So a file whose lines end with CR alone is one line that isn't a number, and `exceptions` lists nothing from it. Only its summary, "1 issued", shows that.
 
 ## Rules that must always hold
 1. If my issued number worked with the old module, it still works: the new scheme accepts it, or it's on the exception list.
@@ -19,7 +18,7 @@
 - A number needs at least one digit before its check digit. There's no longest number.
 - `mod11` has weights 2 to 7 from the right, and writes a check value of 10 as 0, as the old module did. So it misses some substitutions.
 - A line ends with LF or CR LF, and a byte order mark at the start of a file is dropped. Input is read to its end before any line is judged.
-- Blank lines are skipped. A line with an unknown scheme or a zero byte stops the run before anything is printed, since skipping it could leave an issued number off the list.
+- Blank lines are skipped. A line with an unknown scheme, a zero byte or any other line break (a lone CR, VT, FF, NEL, U+2028 or U+2029) stops the run before anything is printed, since skipping it could leave an issued number off the list.
 - Text that the cleaning refuses counts as refused by both old and new. It stops `complete`, which has no check digit to give it.
 - An issued number that the old module refuses gets no exception. If its table accepts it, `compare` says so, and `check` accepts it.
 - If only the old module accepts a number and the bug doesn't explain that, `compare` says "for an unknown reason". The number still gets an exception.

@@ -47,7 +47,7 @@ The exit code is 1 if `compare` found a difference or `check` refused a number, 
 
 ## What's proved
 Here "valid" means that the scheme's table accepts the number. What's said of a command holds for each run of it that exits with 0 or 1, from the files and options that it was given to all that it prints on standard output.
-- **No line is lost.** Each line that isn't blank is read once and in order, with its own scheme, text and line number. A file is refused only if such a line isn't a scheme and then text with no zero byte.
+- **No line is lost.** Each line that isn't blank is read once and in order, with its own scheme, text and line number. A file that can be read is refused exactly when such a line isn't a scheme and then text with no zero byte or line break.
 - **No issued number is locked out.** `exceptions` asks the old module about every line. Each number that it accepts is valid or is on the printed list.
 - **The list has nothing else on it,** and reading the printed JSON gives the same list.
 - **An exception covers only that exact number:** the same scheme and the same digits, leading zeros included.
@@ -72,6 +72,7 @@ Here "valid" means that the scheme's table accepts the number. What's said of a 
 ## What's only tested
 - The C code: the cleaning of every byte, and the bug's exact effect.
 - That the tables match the published formulas and, apart from the bug, the old module. That's on every number of up to four digits with no leading zero, on generated numbers, and on some of 70,000 digits.
+- Which characters count as line breaks.
 - The words for `compare`'s outcomes, and whether it blames a difference on the bug.
 - Parsing the command line, the messages on standard error, and the exit code of a run that gives up.
 

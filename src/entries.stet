@@ -17,6 +17,7 @@ pub data Entry { line_number: Int, scheme: Scheme, typed: Typed }
 pub table Problem | message: Str {
   unknown_scheme  | "expected luhn, mod11, weighted731 or verhoeff, and then a number"
   zero_byte       | "the line has a zero byte in it"
+  line_break      | "the line has a line break in it that isn't LF or CR LF"
 }
 
 pub data BadLine { line_number: Int, problem: Problem }
@@ -97,6 +98,7 @@ fn parse(line: [u8], line_number: Int) -> Entry? {
   scheme = Scheme.all.first_where(scheme => scheme.name.bytes == rest[..name_size])
     else fail BadLine { line_number, problem: :unknown_scheme }
   typed = Typed.of(copy rest[name_size..]) else fail BadLine { line_number, problem: :zero_byte }
+  if has_line_break(typed) { fail BadLine { line_number, problem: :line_break } }
   Entry { line_number, scheme, typed }
 }
 

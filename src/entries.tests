@@ -19,10 +19,12 @@ expect entry(:luhn, " O0-l9").number() == Number { scheme: :luhn, digits: "0019"
 expect accepted_by_old_module([entry(:luhn, "0019"), entry(:luhn, " O0-l8"), entry(:luhn, "x18")])
   == [Number { scheme: :luhn, digits: "0018" }]
 
-test "any bytes may follow a scheme's name" (scheme: Scheme, typed: List<u8>) {
+test "any other bytes may follow a scheme's name" (scheme: Scheme, typed: List<u8>) {
   line = concat([scheme.name, " ", typed])
   if typed.has(0) {
     expect parse(line, 1) fails BadLine { problem: :zero_byte, .. }
+  } else if Ending.all.any(ending => typed.contains(ending.text)) {
+    expect parse(line, 1) fails BadLine { problem: :line_break, .. }
   } else {
     parsed = parse(line, 1) else panic("the line isn't blank")
     expect not parsed.passes_old_module() or parsed.number() is not none
@@ -69,5 +71,14 @@ test "however its lines end, a file gives every number in it or is refused" (
   }
 }
 
-// A CR with no LF after it is part of the text, which the cleaning then refuses.
-expect lines_read("luhn 18\rluhn 26\r") == [(1, "luhn 18\rluhn 26\r")]
+expect parse_all("luhn 18\rluhn 26\r") fails BadLine { line_number: 1, problem: :line_break }
+expect parse_all("luhn 18\r\nluhn 26\r") fails BadLine { line_number: 2, problem: :line_break }
+
+// Many of these share a byte with a line break, as Å does with NEL.
+test "no other character is taken for a line break" {
+  for code in 1..0x3000 {
+    character = "{Char.of(u32(code)) else panic("these are all characters")}"
+    if Ending.all.any(ending => ending.text == character) { continue }
+    expect lines_read("luhn 1{character}8") == [(1, "luhn 1{character}8")]
+  }
+}
