@@ -158,6 +158,15 @@ test "a missing or damaged list isn't taken for an empty one" with scenarios {
   })
 }
 
+test "a second list doesn't silently replace the first" with scenarios {
+  with_tool(() => {
+    scenarios.write_file("other", run_command("exceptions -", input: "verhoeff 00").stdout)
+    options = each("-e list -e other", "--exceptions=list -e other", "-e missing -e list")
+    expect run_command("check - {options}", input: "weighted731 0123")
+      == failure("--exceptions was given twice (see --help)")
+  })
+}
+
 test "complete adds the table's check digit to each cleaned body" with scenarios {
   with_tool(() => {
     expect run_command("complete -", input: "weighted731 O1-2\nluhn 7992739871\n")
