@@ -22,7 +22,7 @@
 - Text that the cleaning refuses counts as refused by both old and new. It stops `complete`, which has no check digit to give it.
 - An issued number that the old module refuses gets no exception. If its table accepts it, `compare` says so, and `check` accepts it.
 - If only the old module accepts a number and the bug doesn't explain that, `compare` says "for an unknown reason". The number still gets an exception.
-- A missing or damaged exception list stops `check`. Without `--exceptions`, there are no exceptions.
+- A missing or damaged exception list stops `check`, and so does naming more than one. Without `--exceptions`, there are no exceptions.
 - `complete` doesn't know which bodies are already in use, so a body whose number is listed would get a second check digit.
 - A substitution is one digit typed as another, and a swap is two different neighbors exchanged. Either may involve the check digit, and numbers with leading zeros are counted.
 - `mistakes` needs memory in proportion to the square of the length. If memory runs out, it prints no counts.

@@ -159,7 +159,7 @@ fn main() -> u8 {
   // Nothing is printed around its output. Those two only print --help, in place of a command.
   claim never uses Stdout except [run, cli.read, cli.report]
 
-  command = cli.read<Command>("changeover") catch e { return cli.report(e) }
+  command = cli.read<Command>("changeover", reject_repeats: true) catch e { return cli.report(e) }
   run(command) catch failure {
     match failure {
       :bad_input(message) => report_error(2, message)
