@@ -4,7 +4,9 @@
 - **Which schemes does the old module have?** The spec only says "several". It has four: Luhn, modulus 11, weights 7-3-1 and Verhoeff.
 - **What is the bug?** The old module drops leading zeros before it calculates. That changes nothing in Luhn or modulus 11, but gives other check digits in 7-3-1 and Verhoeff.
 - **What is "that exact number"?** Its scheme and its digits after cleaning, leading zeros included. So an exception for `0123` also covers `01-23`, which the old module couldn't tell from it, but not `00123`.
-- **Should the counts of mistakes include the exceptions?** They don't, since the spec counts them "from those tables". A slip that happens to give a listed number is accepted and isn't counted.
+- **Should the counts of mistakes include the exceptions?** They don't, since the spec counts them "from those tables". A slip that happens to give a listed number is accepted and isn't counted. Every exception allows one: with `weighted731 0123` listed, `check` accepts both it and `0125`, though `mistakes` says that the scheme catches every substitution.
+- **Should `exceptions` stop at a line that isn't a number?** It doesn't, since the old module refuses that text too. But a real number may be in it, as in `weighted731 0123,Smith`, or where two files were joined with no line ending between them. That number isn't listed, and only the summary's count of accepted numbers shows it. Stopping would be safer, but every such line would then have to be mended or removed first.
+- **Should `check` trust its list?** It does, so a number that's added by hand is accepted, even one that the old module refused. It could ask the old module about each listed number, but then the old schemes could never be retired.
 
 ## Rules that must always hold
 1. If my issued number worked with the old module, it still works: the new scheme accepts it, or it's on the exception list.
@@ -25,4 +27,4 @@
 - A missing or damaged exception list stops `check`, and so does naming more than one. Without `--exceptions`, there are no exceptions.
 - `complete` doesn't know which bodies are already in use, so a body whose number is listed would get a second check digit.
 - A substitution is one digit typed as another, and a swap is two different neighbors exchanged. Either may involve the check digit, and numbers with leading zeros are counted.
-- `mistakes` needs memory in proportion to the square of the length. If memory runs out, it prints no counts.
+- `mistakes` needs memory in proportion to the square of the length, and time nearly in proportion to its cube. If memory runs out, it prints no counts.

@@ -53,14 +53,14 @@ Here "valid" means that the scheme's table accepts the number. What's said of a 
 - **An exception covers only that exact number:** the same scheme and the same digits, leading zeros included.
 - **`check` prints the right verdict for each line,** word for word, by the table and by the list in the file that `--exceptions` names. It exits with 1 exactly when one is a refusal, and never asks the old module's schemes.
 - **`compare` prints a line for each difference and no other.** Each total is the number of lines with that outcome, and the totals add up to the numbers read. It exits with 1 exactly when there's a difference.
-- **The counts that `mistakes` prints are exact,** for every scheme and length: they're what trying every number would give. A mistake that turns any valid number into another has one line, and no other mistake has one.
+- **The counts that `mistakes` prints are exact,** for every scheme and length: they're what trying every number would give. A substitution or swap that turns any valid number into another has one line, and no other mistake has one.
 - **Each of those lines shows its mistake.** Its two numbers are valid, have the length that was asked for, and differ by just the digits that the line names, at the place that it names. The search for them always finds such a pair.
 - `complete` prints each cleaned body with one more digit, and that number is valid.
 - A command gives up only if reading or printing fails, a line or the list is refused, or `complete` is given something that isn't a number.
 
 ### Where the proofs stop
 - They take the old module's answers as they come, and say nothing about the C code. Text that its cleaning refuses counts as refused by both, without asking its schemes.
-- They take the tables, and the step that reads one digit by a table, as the meaning of "valid". A wrong entry would leave every proof true.
+- They take the tables, which one each scheme uses, and the step that reads one digit by a table, as the meaning of "valid". A wrong entry would leave every proof true.
 - They start after the command line is parsed, and rely on Stet's libraries for files, JSON and big numbers.
 - They don't rule out a run that panics or runs out of memory, which ends with another exit code.
 
