@@ -255,3 +255,25 @@ test "a file whose lines end with CR alone isn't taken for one line" with scenar
       == failure("line 1: the line has a line break in it that isn't LF or CR LF")
   })
 }
+
+test "exceptions prints no list if a number has other text after it" with scenarios {
+  with_tool(() => {
+    expect run_command("exceptions -", input: "weighted731 0123,Smith\n")
+      == failure("line 1: it isn't a number")
+    expect run_command("exceptions -", input: "luhn 18\nweighted731 0123verhoeff 00\n")
+      == failure("line 2: it isn't a number")
+  })
+}
+
+test "exceptions names every line that isn't a number, even a scheme alone" with scenarios {
+  with_tool(() => {
+    expect run_command("exceptions -", input: "verhoeff n/a\nweighted731 0123\n\nluhn\n")
+      == CommandResult {
+        exit_code: 2,
+        stderr: lines([
+          "changeover: line 1: it isn't a number",
+          "changeover: line 4: it isn't a number",
+        ]),
+      }
+  })
+}
