@@ -120,6 +120,10 @@ pub spec fn was_cleaned_to(entry: Entry, number: Number?) -> Bool {
     }
 }
 
+pub spec fn was_read_as_number(entry: Entry) -> Bool {
+  any Legacy.clean(typed) returned some(_) { typed == entry.typed }
+}
+
 // There's one item for each entry, in the same order.
 pub spec fn were_cleaned_to(entries: [Entry], all: [Cleaned]) -> Bool {
   all.size == entries.size and every at, cleaned in all {

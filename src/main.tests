@@ -277,3 +277,54 @@ test "exceptions names every line that isn't a number, even a scheme alone" with
       }
   })
 }
+
+// What may follow a scheme's name, and the digits that it stands for. Junk has none, not even "".
+table Piece   | text: Str     | digits: Str? {
+  zero        | "0"           | "0"
+  five        | "5"           | "5"
+  look_alikes | "Ol"          | "01"
+  buggy       | "0123"        | "0123"
+  separators  | " -./\t"      | ""
+  customer    | ",Smith"      | none
+  next_line   | "verhoeff 00" | none
+  wide_digit  | "１"          | none
+}
+
+// None is a blank line.
+type Rows = List<(Scheme, List<Piece>)?> where it.size <= 8
+
+test "exceptions lists from a file of numbers, or names each line that isn't one" (rows: Rows)
+    with scenarios {
+  var whole = "", mended = "", errors = "", listed = List<Number>()
+  for at, row in rows {
+    (scheme, pieces) = row else {
+      whole.add(" \n")
+      mended.add(" \n")
+      continue
+    }
+
+    typed = pieces.map(piece => piece.text).join("")
+    digits = pieces.filter_map(piece => piece.digits).join("")
+    whole.add("{scheme.name} {typed}\n")
+    if digits == "" or pieces.any(piece => piece.digits is none) {
+      errors.add("changeover: line {at + 1}: it isn't a number\n")
+      continue
+    }
+
+    mended.add("{scheme.name} {typed}\n")
+    number = Number { scheme, digits }
+    if Legacy.accepts(scheme, copy typed.bytes) and not schemes.is_valid(number) {
+      listed.push_unique(number)
+    }
+  }
+
+  with_tool(() => {
+    if errors != "" {
+      expect run_command("exceptions -", input: whole)
+        == CommandResult { exit_code: 2, stderr: errors }
+    }
+
+    made = run_command("exceptions -", input: mended)
+    expect made.exit_code == 0 and Exceptions.from_json(made.stdout).exceptions.keys() == listed
+  })
+}
