@@ -26,6 +26,12 @@ Make the exception list once, as JSON, and check numbers with it from then on. `
     $ echo 'weighted731 013' | tmp/main complete -
     weighted731 0136
 
+A line that isn't a number may hide one that's in use. So `exceptions` prints no list until you've mended every such line, and names them all on standard error.
+
+    $ printf 'weighted731 0123,Smith\nluhn 18\nluhn\n' | tmp/main exceptions -
+    changeover: line 1: it isn't a number
+    changeover: line 3: it isn't a number
+
 `mistakes` counts over all valid numbers of one length, including the check digit. Each undetected mistake comes with a number that was meant and the one that was typed, both of which are accepted.
 
     $ tmp/main mistakes luhn 3
@@ -48,7 +54,7 @@ The exit code is 1 if `compare` found a difference or `check` refused a number, 
 ## What's proved
 Here "valid" means that the scheme's table accepts the number. What's said of a command holds for each run of it that exits with 0 or 1, from the files and options that it was given to all that it prints on standard output.
 - **No line is lost.** Each line that isn't blank is read once and in order, with its own scheme, text and line number. A file that can be read is refused exactly when such a line isn't a scheme and then text with no zero byte or line break.
-- **No issued number is locked out.** `exceptions` asks the old module about every line. Each number that it accepts is valid or is on the printed list.
+- **No issued number is locked out.** `exceptions` prints a list only if the cleaning read every line that isn't blank as a number, and it asks the old module about each one. Each number that it accepts is valid or is on the printed list.
 - **The list has nothing else on it,** and reading the printed JSON gives the same list.
 - **An exception covers only that exact number:** the same scheme and the same digits, leading zeros included.
 - **`check` prints the right verdict for each line,** word for word, by the table and by the list in the file that `--exceptions` names. It exits with 1 exactly when one is a refusal, and never asks the old module's schemes.
@@ -56,17 +62,16 @@ Here "valid" means that the scheme's table accepts the number. What's said of a 
 - **The counts that `mistakes` prints are exact,** for every scheme and length: they're what trying every number would give. A substitution or swap that turns any valid number into another has one line, and no other mistake has one.
 - **Each of those lines shows its mistake.** Its two numbers are valid, have the length that was asked for, and differ by just the digits that the line names, at the place that it names. The search for them always finds such a pair.
 - `complete` prints each cleaned body with one more digit, and that number is valid.
-- A command gives up only if reading or printing fails, a line or the list is refused, or `complete` is given something that isn't a number.
+- A command gives up only if reading or printing fails, a line or the list is refused, or `exceptions` or `complete` is given something that isn't a number.
 
 ### Where the proofs stop
-- They take the old module's answers as they come, and say nothing about the C code. Text that its cleaning refuses counts as refused by both, without asking its schemes.
+- They take the old module's answers as they come, and say nothing about the C code. Its schemes aren't asked about text that its cleaning refuses.
 - They take the tables, which one each scheme uses, and the step that reads one digit by a table, as the meaning of "valid". A wrong entry would leave every proof true.
 - They start after the command line is parsed, and rely on Stet's libraries for files, JSON and big numbers.
 - They don't rule out a run that panics or runs out of memory, which ends with another exit code.
 
 ## What's checked at run time
 - What the C code returns for a cleaned number, and each number in an exception list, has to be digits.
-- If the old module accepted text that its own cleaning refused, `exceptions` would stop without printing a list.
 - The two numbers for each undetected mistake are still checked on every run, though that check is proved to pass.
 
 ## What's only tested

@@ -145,25 +145,39 @@ pub spec fn was_accepted_as(entry: Entry, number: Number) -> Bool {
     }
 }
 
-// Returns the numbers that the old module accepts, as it cleans them.
+pub data NotNumbers { line_numbers: List<Int> }
+
+// Returns the numbers that the old module accepts, as it cleans them. It fails if any entries
+// aren't numbers, since one that's in use may be hidden in their text, as in "0123,Smith".
 pub fn accepted_by_old_module(issued: [Entry]) -> List<Number> {
+  claim if succeeds {
+    every entry in issued { was_read_as_number(entry) }
+  }
+
   // It asks about every entry, and returns just the numbers for which the answer was yes.
-  claim every entry in issued {
-    was_refused(entry) or any number in result { was_accepted_as(entry, number) }
-  }
-
-  claim every number in result {
-    any entry in issued { was_accepted_as(entry, number) }
-  }
-
-  var accepted = List<Number>()
-  for entry in issued {
-    if entry.passes_old_module() {
-      accepted.push(
-        entry.number() else panic("the old module cleans a number before it accepts it")
-      )
+  claim if succeeds {
+    every entry in issued {
+      was_refused(entry) or any number in result { was_accepted_as(entry, number) }
     }
   }
 
+  claim if succeeds {
+    every number in result {
+      any entry in issued { was_accepted_as(entry, number) }
+    }
+  }
+
+  claim if fails { Legacy.clean returned none }
+
+  var accepted = List<Number>(), line_numbers = List<Int>()
+  for entry in issued {
+    if entry.number() is some(number) {
+      if entry.passes_old_module() { accepted.push(number) }
+    } else {
+      line_numbers.push(entry.line_number)
+    }
+  }
+
+  if not line_numbers.is_empty() { fail NotNumbers { line_numbers } }
   accepted
 }

@@ -16,8 +16,12 @@ expect parse("luhn 18\09", 7) fails BadLine { line_number: 7, problem: :zero_byt
 
 expect entry(:luhn, " O0-l9").number() == Number { scheme: :luhn, digits: "0019" }
 
-expect accepted_by_old_module([entry(:luhn, "0019"), entry(:luhn, " O0-l8"), entry(:luhn, "x18")])
+expect accepted_by_old_module([entry(:luhn, "0019"), entry(:luhn, " O0-l8"), entry(:luhn, "0")])
   == [Number { scheme: :luhn, digits: "0018" }]
+
+expect accepted_by_old_module([entry(:luhn, "0018"), entry(:luhn, "x18")]) fails NotNumbers {
+  line_numbers: [7],
+}
 
 test "any other bytes may follow a scheme's name" (scheme: Scheme, typed: List<u8>) {
   line = concat([scheme.name, " ", typed])

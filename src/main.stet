@@ -37,8 +37,8 @@ Command is cli.Cli
 CheckOptions is cli.Cli { exceptions as "-e --exceptions LIST" }
 MistakesOptions is cli.Cli { scheme as "SCHEME", length as "LENGTH" }
 
-// The ways that a run can fail. Each one holds the message for the user.
-type Failure = bad_input(Text) | write_failed(Text)
+// The ways that a run can fail. Each one holds the message for the user, or the lines to mend.
+type Failure = bad_input(Text) | not_numbers(line_numbers: List<Int>) | write_failed(Text)
 
 // Reads the whole file first, so that a bad line can't leave half a result behind.
 fn read_entries(file: cli.FileOrDash) -> List<Entry> {
@@ -82,7 +82,10 @@ fn list_exceptions(file: cli.FileOrDash) -> u8 {
   claim if succeeds { did_list_exceptions(file) and result == 0 }
 
   issued = read_entries(file)
-  accepted = entries.accepted_by_old_module(issued)
+  accepted = entries.accepted_by_old_module(issued) catch e {
+    fail Failure.not_numbers(e.line_numbers)
+  }
+
   list = Exceptions.needed_for(accepted)
   prove covers(list, issued) and has_nothing_extra(list, issued)
   print(list.to_json())
@@ -111,7 +114,7 @@ fn complete(file: cli.FileOrDash) -> u8 {
   for at, entry in bodies {
     invariant are_completions_of(bodies[..at], numbers) and output == listing(numbers)
 
-    body = entry.number() else fail Failure.bad_input("line {entry.line_number}: it isn't a number")
+    body = entry.number() else fail Failure.not_numbers([entry.line_number])
     number = schemes.complete(body)
     spec numbers = numbers + [number]
     output.add("{number}\n")
@@ -145,6 +148,11 @@ fn report_error(exit_code: u8, message: Str) -> u8 {
   io.report(exit_code, "changeover: {system.unquoted_line(message)}")
 }
 
+fn report_not_numbers(line_numbers: [Int]) -> u8 {
+  for line_number in line_numbers { _ = report_error(2, "line {line_number}: it isn't a number") }
+  2
+}
+
 fn main() -> u8 {
   // The exit codes 0 and 1 come from running the command on the command line, once.
   claim if result <= 1 {
@@ -163,6 +171,7 @@ fn main() -> u8 {
   run(command) catch failure {
     match failure {
       :bad_input(message) => report_error(2, message)
+      :not_numbers(line_numbers) => report_not_numbers(line_numbers)
       :write_failed(message) => report_error(3, message)
     }
   }

@@ -71,9 +71,11 @@ test "compare exits with 0 if old and new agree" with scenarios {
 
 test "exceptions lists the numbers that only the old module accepts" with scenarios {
   with_tool(() => {
-    expect run_command("exceptions issued") == CommandResult {
+    expect run_command("exceptions issued") == failure("line 7: it isn't a number")
+    scenarios.write_file("mended", issued.trim_suffix("luhn none"))
+    expect run_command("exceptions mended") == CommandResult {
       stdout: "{exception_list}\n",
-      stderr: "6 issued, 3 accepted by the old module, 2 listed\n",
+      stderr: "5 issued, 3 accepted by the old module, 2 listed\n",
     }
   })
 }
@@ -173,6 +175,8 @@ test "complete adds the table's check digit to each cleaned body" with scenarios
       == CommandResult { stdout: lines(["weighted731 0125", "luhn 79927398713"]) }
     expect run_command("complete -", input: "luhn 1\nluhn x")
       == failure("line 2: it isn't a number")
+    expect run_command("complete -", input: "luhn x\nluhn y")
+      == failure("line 1: it isn't a number")
   })
 }
 
@@ -275,6 +279,28 @@ test "exceptions names every line that isn't a number, even a scheme alone" with
           "changeover: line 4: it isn't a number",
         ]),
       }
+  })
+}
+
+test "a number that the old module refuses doesn't stop exceptions" with scenarios {
+  with_tool(() => {
+    made = run_command("exceptions -", input: "weighted731 O1-23\n\nweighted731 0124\nluhn 7\n")
+    expect made == CommandResult {
+      stdout: Exceptions.needed_for([Number { scheme: :weighted731, digits: "0123" }]).to_json(),
+      stderr: "3 issued, 1 accepted by the old module, 1 listed\n",
+    }
+  })
+}
+
+test "a line that can't be read is reported without those that aren't numbers" with scenarios {
+  (line, message) = each(
+    ("isbn 0306406152", "expected luhn, mod11, weighted731 or verhoeff, and then a number"),
+    ("luhn 18\0", "the line has a zero byte in it"),
+    ("luhn 18\rluhn 26", "the line has a line break in it that isn't LF or CR LF"),
+  )
+  with_tool(() => {
+    expect run_command("exceptions -", input: "weighted731 0123,Smith\n{line}\nluhn\n")
+      == failure("line 2: {message}")
   })
 }
 

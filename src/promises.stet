@@ -107,6 +107,6 @@ spec fn had_cause_to_fail(command: Command) -> Bool {
     or entries.parse_all failed _
     or io.read failed _
     or Exceptions.from_json failed _
-    or (command is :complete(_) and Legacy.clean returned none)
+    or (command is :exceptions(_) | :complete(_) and Legacy.clean returned none)
     or io.with_stdout failed _
 }

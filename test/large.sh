@@ -19,6 +19,14 @@ grep 'by exception$' checked | cut -d: -f2 > excepted
 same "exceptions used" "$(grep -c '' excepted)" 7928
 cmp old_only excepted
 
+# Every line that isn't a number is named, however many there are.
+sed 's/$/,Smith/' issued > with_names
+code=0
+"$PROGRAM" exceptions with_names > no_list 2> named || code=$?
+same "exit code" "$code" 2
+test ! -s no_list
+seq 1 1000000 | sed "s/.*/changeover: line &: it isn't a number/" | cmp - named
+
 # A number has no limit on its length.
 { printf 'verhoeff '; seq 1 200000 | tr -d '\n'; } | "$PROGRAM" complete - > long
 "$PROGRAM" check long > /dev/null
