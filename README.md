@@ -52,10 +52,11 @@ The exit code is 1 if `compare` found a difference or `check` refused a number, 
 - NOTES.md has the rules, and what was decided where the spec is silent.
 
 ## What's proved
-Here "valid" means that the scheme's table accepts the number. What's said of a command holds for each run of it that exits with 0 or 1, from the files and options that it was given to all that it prints on standard output.
+Here "valid" means that the scheme's table accepts the number. Unless it's about giving up, what's said of a command holds for each run of it that exits with 0 or 1, from the files and options that it was given to all that it prints on standard output.
 - **No line is lost.** Each line that isn't blank is read once and in order, with its own scheme, text and line number. A file that can be read is refused exactly when such a line isn't a scheme and then text with no zero byte or line break.
 - **No issued number is locked out.** `exceptions` prints a list only if the cleaning read every line that isn't blank as a number, and it asks the old module about each one. Each number that it accepts is valid or is on the printed list.
 - **The list has nothing else on it,** and reading the printed JSON gives the same list.
+- **If `exceptions` gives up at lines that aren't numbers, it names all of them and no others,** once each and in order. It prints nothing on standard output, and exits with 2. That those messages reach standard error, with nothing else, is only tested.
 - **An exception covers only that exact number:** the same scheme and the same digits, leading zeros included.
 - **`check` prints the right verdict for each line,** word for word, by the table and by the list in the file that `--exceptions` names. It exits with 1 exactly when one is a refusal, and never asks the old module's schemes.
 - **`compare` prints a line for each difference and no other.** Each total is the number of lines with that outcome, and the totals add up to the numbers read. It exits with 1 exactly when there's a difference.
@@ -79,6 +80,7 @@ Here "valid" means that the scheme's table accepts the number. What's said of a 
 - That the tables match the published formulas and, apart from the bug, the old module. That's on every number of up to four digits with no leading zero, on generated numbers, and on some of 70,000 digits.
 - Which characters count as line breaks.
 - The words for `compare`'s outcomes, and whether it blames a difference on the bug.
-- Parsing the command line, the messages on standard error, and the exit code of a run that gives up.
+- That the exception list is in the order of the file.
+- Parsing the command line, what's written to standard error, and the exit code of a run that gives up for any other reason.
 
 The counts are tested as well as proved, in case the claim is wrong: against trying every number of up to 5 digits, against `mod11`'s formula at lengths up to 30, and against the schemes' known properties at lengths up to 40.

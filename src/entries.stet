@@ -147,6 +147,18 @@ pub spec fn was_accepted_as(entry: Entry, number: Number) -> Bool {
 
 pub data NotNumbers { line_numbers: List<Int> }
 
+spec fn lines_refused(all: [Cleaned]) -> List<Int> {
+  all.filter(cleaned => cleaned.number is none).map(cleaned => cleaned.entry.line_number)
+}
+
+// The cleaning refused some entries, and these are the lines of all of them and no others, in
+// order.
+pub spec fn are_not_numbers(line_numbers: [Int], entries: [Entry]) -> Bool {
+  line_numbers.size > 0 and any all: List<Cleaned> {
+    were_cleaned_to(entries, all) and line_numbers == lines_refused(all)
+  }
+}
+
 // Returns the numbers that the old module accepts, as it cleans them. It fails if any entries
 // aren't numbers, since one that's in use may be hidden in their text, as in "0123,Smith".
 pub fn accepted_by_old_module(issued: [Entry]) -> List<Number> {
@@ -168,10 +180,16 @@ pub fn accepted_by_old_module(issued: [Entry]) -> List<Number> {
   }
 
   claim if fails { Legacy.clean returned none }
+  claim if fails NotNumbers { line_numbers: named } { are_not_numbers(named, issued) }
 
   var accepted = List<Number>(), line_numbers = List<Int>()
-  for entry in issued {
-    if entry.number() is some(number) {
+  spec var all = List<Cleaned>()
+  for at, entry in issued {
+    invariant were_cleaned_to(issued[..at], all) and line_numbers == lines_refused(all)
+
+    cleaned = entry.number()
+    spec all = all + [Cleaned { entry, number: cleaned }]
+    if cleaned is some(number) {
       if entry.passes_old_module() { accepted.push(number) }
     } else {
       line_numbers.push(entry.line_number)

@@ -43,6 +43,7 @@ type Failure = bad_input(Text) | not_numbers(line_numbers: List<Int>) | write_fa
 // Reads the whole file first, so that a bad line can't leave half a result behind.
 fn read_entries(file: cli.FileOrDash) -> List<Entry> {
   claim if succeeds { were_read_from(file, result) }
+  claim succeeds or fails :bad_input(_)
 
   entries.parse_all(io.reader_or_stdin(file.path()).read_all()) catch e {
     fail Failure.bad_input(match e {
@@ -64,6 +65,7 @@ fn read_exceptions(file: cli.File?) -> Exceptions {
 
 fn print(text: Str) {
   claim if succeeds { io.printed() == text }
+  claim succeeds or fails :write_failed(_)
 
   io.with_stdout(add => add(text)) catch e {
     fail Failure.write_failed("the output is incomplete: {e}")
@@ -80,6 +82,7 @@ fn compare(file: cli.FileOrDash) -> u8 {
 
 fn list_exceptions(file: cli.FileOrDash) -> u8 {
   claim if succeeds { did_list_exceptions(file) and result == 0 }
+  claim if fails :not_numbers(named) { did_refuse_to_list(file, named) }
 
   issued = read_entries(file)
   accepted = entries.accepted_by_old_module(issued) catch e {
@@ -134,6 +137,9 @@ fn count_mistakes(options: MistakesOptions) -> u8 {
 fn run(command: Command) -> u8 {
   claim if succeeds { was_carried_out(command, result) }
   claim if fails { had_cause_to_fail(command) }
+  claim if command is :exceptions(file) and fails :not_numbers(named) {
+    did_refuse_to_list(file, named)
+  }
 
   match command {
     :compare(issued) => compare(issued)
@@ -149,6 +155,13 @@ fn report_error(exit_code: u8, message: Str) -> u8 {
 }
 
 fn report_not_numbers(line_numbers: [Int]) -> u8 {
+  // Each line has one message, in order, and there's no other.
+  claim report_error.calls.size == line_numbers.size
+  claim before report_error(_, message) {
+    line_numbers.get(report_error.calls.size) is some(next)
+      and message == "line {next}: it isn't a number"
+  }
+
   for line_number in line_numbers { _ = report_error(2, "line {line_number}: it isn't a number") }
   2
 }
@@ -163,6 +176,11 @@ fn main() -> u8 {
 
   claim result <= 1 or cli.read<Command> failed _ or run failed _
   claim run.calls.size <= 1
+
+  // The lines that aren't numbers are passed on as they were found.
+  claim after run(_) failed failure {
+    if failure is :not_numbers(named) { result == 2 and report_not_numbers(named) called }
+  }
 
   // Nothing is printed around its output. Those two only print --help, in place of a command.
   claim never uses Stdout except [run, cli.read, cli.report]

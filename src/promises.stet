@@ -51,6 +51,13 @@ spec fn did_list_exceptions(file: cli.FileOrDash) -> Bool {
   }
 }
 
+// No list is printed, and these are just the lines of the file that aren't numbers.
+spec fn did_refuse_to_list(file: cli.FileOrDash, line_numbers: [Int]) -> Bool {
+  io.printed() == "" and any issued: List<Entry> {
+    were_read_from(file, issued) and entries.are_not_numbers(line_numbers, issued)
+  }
+}
+
 spec fn did_check(file: cli.FileOrDash, list_file: cli.File?, exit_code: u8) -> Bool {
   exit_code <= 1 and io.printed() is some(printed) and any numbers: List<Entry> {
     were_read_from(file, numbers) and any list: Exceptions {
