@@ -28,5 +28,6 @@
 - If only the old module accepts a number and the bug doesn't explain that, `compare` says "for an unknown reason". The number still gets an exception.
 - A missing or damaged exception list stops `check`, and so does naming more than one. Without `--exceptions`, there are no exceptions.
 - `complete` doesn't know which bodies are already in use, so a body whose number is listed would get a second check digit.
+- Counts are printed with commas between the thousands, and line numbers without.
 - A substitution is one digit typed as another, and a swap is two different neighbors exchanged. Either may involve the check digit, and numbers with leading zeros are counted.
 - `mistakes` needs memory in proportion to the square of the length, and time nearly in proportion to its cube. If memory runs out, it prints no counts.

@@ -73,7 +73,11 @@ spec fn total_of(all: [Compared], outcome: Outcome) -> Int {
 }
 
 spec fn total_line(total: Int, outcome: Outcome) -> List<u8> {
-  if total == 0 { [] } else { "  " + signed_decimal(total) + " {outcome.description}\n" }
+  if total == 0 {
+    []
+  } else {
+    "  " + decimal_with_commas(total) + " {outcome.description}\n"
+  }
 }
 
 spec fn report_of(all: [Compared]) -> List<u8> {
@@ -126,7 +130,9 @@ pub fn compare(issued: [Entry]) -> Comparison {
     invariant report
       == start + Outcome.all[..at].flat_map(outcome => total_line(total_of(all, outcome), outcome))
 
-    if totals.get(outcome) is some(total) { report.add("  {total} {outcome.description}\n") }
+    if totals.get(outcome) is some(total) {
+      report.add("  {total.with_commas()} {outcome.description}\n")
+    }
   }
 
   proof totals_add_up(all)

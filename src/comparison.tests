@@ -45,7 +45,8 @@ test "the report has every difference, and totals that add up" (
   lines = comparison.report.lines()
   expect lines[..differences.size].map(line => "{line.cut(':').0}") == differences
   expect lines[differences.size] == "{all.size.with_noun("number")} compared"
-  expect lines[differences.size + 1..].sum(line => line.trim().cut(' ').0.to_int() else -1)
-    == all.size
+  expect lines[differences.size + 1..].sum(
+    line => line.trim().cut(' ').0.replace(",", "").to_int() else -1
+  ) == all.size
   expect comparison.has_differences == (differences.size > 0)
 }

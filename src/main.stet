@@ -92,9 +92,13 @@ fn list_exceptions(file: cli.FileOrDash) -> u8 {
   list = Exceptions.needed_for(accepted)
   prove covers(list, issued) and has_nothing_extra(list, issued)
   print(list.to_json())
-  io.print_error(
-    "{issued.size} issued, {accepted.size} accepted by the old module, {list.size()} listed"
-  )
+  summary = [
+    "{issued.size.with_commas()} issued",
+    "{accepted.size.with_commas()} accepted by the old module",
+    "{list.size().with_commas()} listed",
+  ]
+
+  io.print_error(summary.join(", "))
   0
 }
 

@@ -69,6 +69,22 @@ test "compare exits with 0 if old and new agree" with scenarios {
   })
 }
 
+test "compare's totals have commas, and its line numbers don't" with scenarios {
+  input = "luhn 18\n".repeat(1000) + "weighted731 0123,Smith\nweighted731 0123\n"
+  with_tool(() => {
+    expect run_command("compare -", input: input) == CommandResult {
+      exit_code: 1,
+      stdout: lines([
+        "line 1002: weighted731 0123: accepted only by the old module, which drops leading zeros",
+        "1,002 numbers compared",
+        "  1,000 accepted by both",
+        "  1 refused by both",
+        "  1 accepted only by the old module, which drops leading zeros",
+      ]),
+    }
+  })
+}
+
 test "exceptions lists the numbers that only the old module accepts" with scenarios {
   with_tool(() => {
     expect run_command("exceptions issued") == failure("line 7: it isn't a number")

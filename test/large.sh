@@ -8,7 +8,7 @@ same() { [ "$2" = "$3" ] || { echo "$1: expected $3, but got $2"; exit 1; }; }
 # get another check digit from the old module.
 seq -w 0 999999 | sed 's/^/weighted731 /' > issued
 "$PROGRAM" exceptions issued > list 2> summary
-same summary "$(cat summary)" "1000000 issued, 100000 accepted by the old module, 7928 listed"
+same summary "$(cat summary)" "1,000,000 issued, 100,000 accepted by the old module, 7,928 listed"
 
 "$PROGRAM" compare issued > compared && exit 1
 "$PROGRAM" check issued --exceptions list > checked && exit 1
