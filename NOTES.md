@@ -1,11 +1,7 @@
 # Notes
 
 ## Open questions about the spec
-- **Which schemes does the old module have?** The spec only says "several". It has four: Luhn, modulus 11, weights 7-3-1 and Verhoeff.
-- **What is the bug?** The old module drops leading zeros before it calculates. That changes nothing in Luhn or modulus 11, but gives other check digits in 7-3-1 and Verhoeff.
-- **What is "that exact number"?** Its scheme and its digits after cleaning, leading zeros included. So an exception for `0123` also covers `01-23`, which the old module couldn't tell from it, but not `00123`.
-- **Should the counts of mistakes include the exceptions?** They don't, since the spec counts them "from those tables". A slip that happens to give a listed number is accepted and isn't counted. Every exception allows one: with `weighted731 0123` listed, `check` accepts both it and `0125`, though `mistakes` says that the scheme catches every substitution.
-- **Should `check` trust its list?** It does, so a number that's added by hand is accepted, even one that the old module refused. It could ask the old module about each listed number, but then the old schemes could never be retired.
+- **Can an export have a second column of digits, such as a date?** The cleaning skips spaces, tabs and dashes, so `weighted731 0123 2020-01-05` is read as the one number 012320200105. That's a number, so `exceptions` carries on, and 0123 isn't listed. Only the summary's count of accepted numbers shows it. Such a column has to be removed first.
 
 ## Rules that must always hold
 1. If my issued number worked with the old module, it still works: the new scheme accepts it, or it's on the exception list.
@@ -16,18 +12,23 @@
 6. Apart from the bug, the changeover changes no answer: a number is cleaned as it always was, and one with no leading zero has the same check digit.
 7. If `exceptions` prints a list, every line of my file was blank or was read as a number.
 8. If it stops for lines that aren't numbers, it names all of them and no others.
+9. A file of nothing but numbers and blank lines gives its list, whatever the old module says of those numbers.
 
 ## Other rules
+- The old module has four schemes: Luhn, modulus 11, weights 7-3-1 and Verhoeff.
+- Its bug is that it drops leading zeros before it calculates. That changes nothing in Luhn or modulus 11, but gives other check digits in 7-3-1 and Verhoeff.
+- "That exact number" is its scheme and its digits after cleaning, leading zeros included. So an exception for `0123` also covers `01-23`, but not `00123`.
 - A number needs at least one digit before its check digit. There's no longest number.
 - `mod11` has weights 2 to 7 from the right, and writes a check value of 10 as 0, as the old module did. So it misses some substitutions.
 - A line ends with LF or CR LF, and a byte order mark at the start of a file is dropped. Input is read to its end before any line is judged.
-- Blank lines are skipped. A line with an unknown scheme, a zero byte or any other line break (a lone CR, VT, FF, NEL, U+2028 or U+2029) stops the run before anything is printed, since skipping it could leave an issued number off the list.
-- Only the first such line is reported, and lines that aren't numbers aren't named with it.
+- Blank lines are skipped. A line with an unknown scheme, a zero byte or any other line break (a lone CR, VT, FF, NEL, U+2028 or U+2029) stops every command that reads it, `check` included, before anything is printed. Skipping it could leave an issued number off the list. The first such line is reported alone, without any lines that aren't numbers.
 - Text that the cleaning refuses isn't a number, and nor is a scheme with nothing after it. `compare` counts it as refused by both old and new, and `check` refuses it. `complete` stops at the first such line.
 - An issued number that the old module refuses, even one of a single digit, doesn't stop `exceptions`, and gets no exception. If its table accepts it, `compare` says so, and `check` accepts it.
 - If only the old module accepts a number and the bug doesn't explain that, `compare` says "for an unknown reason". The number still gets an exception.
+- `check` trusts its list, so that the old schemes can be retired.
 - A missing or damaged exception list stops `check`, and so does naming more than one. Without `--exceptions`, there are no exceptions.
 - `complete` doesn't know which bodies are already in use, so a body whose number is listed would get a second check digit.
 - Counts are printed with commas between the thousands, and line numbers without.
 - A substitution is one digit typed as another, and a swap is two different neighbors exchanged. Either may involve the check digit, and numbers with leading zeros are counted.
+- `mistakes` counts from the tables alone, without the exceptions.
 - `mistakes` needs memory in proportion to the square of the length, and time nearly in proportion to its cube. If memory runs out, it prints no counts.

@@ -26,6 +26,8 @@ Make the exception list once, as JSON, and check numbers with it from then on. `
     $ echo 'weighted731 013' | tmp/main complete -
     weighted731 0136
 
+**Warning:** `check` trusts its list. A number that's added to it by hand is accepted, even one that the old module refused.
+
 A line that isn't a number may hide one that's in use. So `exceptions` prints no list until you've mended every such line, and names them all on standard error.
 
     $ printf 'weighted731 0123,Smith\nluhn 18\nluhn\n' | tmp/main exceptions -
@@ -41,6 +43,8 @@ A line that isn't a number may hide one that's in use. So `exceptions` prints no
       at digit 1, 90 typed as 09, in 1 number: 901 -> 091
       at digit 2, 09 typed as 90, in 1 number: 109 -> 190
       at digit 2, 90 typed as 09, in 1 number: 190 -> 109
+
+**Warning:** `mistakes` counts from the tables alone, and each exception lets through slips that it doesn't count. With `weighted731 0123` listed, `check` accepts both it and `0125`, though `mistakes` says that the scheme catches every substitution.
 
 The exit code is 1 if `compare` found a difference or `check` refused a number, 2 for a bad argument or file, and 3 if the output couldn't be written. A million numbers take 2 or 3 seconds, and so do the mistakes for a length of 1,000.
 

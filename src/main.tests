@@ -140,6 +140,20 @@ test "check uses the list that's named, and one refusal anywhere gives exit code
   })
 }
 
+test "check accepts a number that was added to its list by hand" with scenarios {
+  with_tool(() => {
+    scenarios.write_file("edited", `{"exceptions":[{"scheme":"weighted731","digits":"0124"}]}`)
+    expect run_command("check - -e edited", input: "weighted731 0123,Smith\nweighted731 0124\n")
+      == CommandResult {
+        exit_code: 1,
+        stdout: lines([
+          "line 1: refused, since it isn't a number",
+          "line 2: weighted731 0124: accepted by exception",
+        ]),
+      }
+  })
+}
+
 type Bodies = List<(Scheme, List<Digit>)> where it.size <= 6
 
 // Each body is issued after one zero with every check digit, but is also tried after two zeros.
