@@ -46,7 +46,7 @@ A line that isn't a number may hide one that's in use. So `exceptions` prints no
 
 **Warning:** `mistakes` counts from the tables alone, and each exception lets through slips that it doesn't count. With `weighted731 0123` listed, `check` accepts both it and `0125`, though `mistakes` says that the scheme catches every substitution.
 
-The exit code is 1 if `compare` found a difference or `check` refused a number, 2 for a bad argument or file, and 3 if the output couldn't be written. A million numbers take 2 or 3 seconds, and so do the mistakes for a length of 1,000.
+The exit code is 1 if `compare` found a difference or `check` refused a number, 2 for a bad argument or file, and 3 if the output couldn't be written. A million numbers take a few seconds, and so do the mistakes for a length of 1,000.
 
 ## Where things are
 - legacy/ is the old module. src/legacy.stet and src/legacy.c call it, in a sandbox.
