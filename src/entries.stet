@@ -186,6 +186,9 @@ pub fn accepted_by_old_module(issued: [Entry]) -> List<Number> {
   spec var all = List<Cleaned>()
   for at, entry in issued {
     invariant were_cleaned_to(issued[..at], all) and line_numbers == lines_refused(all)
+    invariant line_numbers.size > 0 or every done in issued[..at] {
+      was_refused(done) or any number in accepted { was_accepted_as(done, number) }
+    }
 
     cleaned = entry.number()
     spec all = all + [Cleaned { entry, number: cleaned }]
