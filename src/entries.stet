@@ -179,7 +179,7 @@ pub fn accepted_by_old_module(issued: [Entry]) -> List<Number> {
     }
   }
 
-  claim if fails { Legacy.clean returned none }
+  claim fails == (Legacy.clean returned none)
   claim if fails NotNumbers { line_numbers: named } { are_not_numbers(named, issued) }
 
   var accepted = List<Number>(), line_numbers = List<Int>()

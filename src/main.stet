@@ -83,6 +83,7 @@ fn compare(file: cli.FileOrDash) -> u8 {
 fn list_exceptions(file: cli.FileOrDash) -> u8 {
   claim if succeeds { did_list_exceptions(file) and result == 0 }
   claim if fails :not_numbers(named) { did_refuse_to_list(file, named) }
+  claim if Legacy.clean returned none { fails :not_numbers(_) }
 
   issued = read_entries(file)
   accepted = entries.accepted_by_old_module(issued) catch e {
@@ -145,6 +146,8 @@ fn run(command: Command) -> u8 {
     did_refuse_to_list(file, named)
   }
 
+  claim if command is :exceptions(_) and Legacy.clean returned none { fails :not_numbers(_) }
+
   match command {
     :compare(issued) => compare(issued)
     :exceptions(issued) => list_exceptions(issued)
@@ -181,7 +184,8 @@ fn main() -> u8 {
   claim result <= 1 or cli.read<Command> failed _ or run failed _
   claim run.calls.size <= 1
 
-  // The lines that aren't numbers are passed on as they were found.
+  // The lines that aren't numbers are reported once, as they were found.
+  claim report_not_numbers.calls.size <= 1
   claim after run(_) failed failure {
     if failure is :not_numbers(named) { result == 2 and report_not_numbers(named) called }
   }
