@@ -1,7 +1,7 @@
 # Notes
 
 ## Open questions about the spec
-- **Can an export have a second column of digits, such as a date?** The cleaning skips spaces, tabs and dashes, so `weighted731 0123 2020-01-05` is read as the one number 012320200105. That's a number, so `exceptions` carries on, and 0123 isn't listed. Only the summary's count of accepted numbers shows it. Such a column has to be removed first.
+None.
 
 ## Rules that must always hold
 1. If my issued number worked with the old module, it still works: the new scheme accepts it, or it's on the exception list.
@@ -13,6 +13,9 @@
 7. If `exceptions` prints a list, every line of my file was blank or was read as a number.
 8. If it stops for lines that aren't numbers, it names all of them and no others.
 9. A file of nothing but numbers and blank lines gives its list, whatever the old module says of those numbers.
+10. `slips` prints a slip exactly when `check`, with the same list, accepts both my number and the typed one, and its totals are exact.
+11. No number that `complete --issued` prints equals, or is one slip from, an issued number or another that it prints.
+12. Each body is either printed or named, and is held back only for the reason given.
 
 ## Other rules
 - The old module has four schemes: Luhn, modulus 11, weights 7-3-1 and Verhoeff.
@@ -26,9 +29,17 @@
 - An issued number that the old module refuses, even one of a single digit, doesn't stop `exceptions`, and gets no exception. If its table accepts it, `compare` says so, and `check` accepts it.
 - If only the old module accepts a number and the bug doesn't explain that, `compare` says "for an unknown reason". The number still gets an exception.
 - `check` trusts its list, so that the old schemes can be retired.
-- A missing or damaged exception list stops `check`, and so does naming more than one. Without `--exceptions`, there are no exceptions.
-- `complete` doesn't know which bodies are already in use, so a body whose number is listed would get a second check digit.
+- A missing or damaged exception list stops `check` and `slips`, and so does naming more than one. Without `--exceptions`, there are no exceptions.
+- Without `--issued`, `complete` doesn't know which bodies are already in use, so a body whose number is listed would get a second check digit.
 - Counts are printed with commas between the thousands, and line numbers without.
 - A substitution is one digit typed as another, and a swap is two different neighbors exchanged. Either may involve the check digit, and numbers with leading zeros are counted.
 - `mistakes` counts from the tables alone, without the exceptions.
 - `mistakes` needs memory in proportion to the square of the length, and time nearly in proportion to its cube. If memory runs out, it prints no counts.
+- A slip is one substitution or swap. Numbers are compared after cleaning, leading zeros included, and only within a scheme.
+- `slips` reads its file as `exceptions` does, and then its list as `check` does. It never asks the old module's schemes.
+- `slips` counts a repeated number once, at its first line, and leaves refused numbers out of the totals. It lists a number's slips by the typed number, smallest first.
+- A slip is "through an exception" if either of its numbers is accepted only by exception. One between two issued numbers is listed and counted from each side.
+- For `complete --issued`, every number in ISSUED is taken, even a refused one, and so is each one printed earlier in the run. One that's held back isn't.
+- "Is taken" wins over "is one slip from", which names the smallest such number.
+- ISSUED is read first, as `exceptions` reads it, but its messages say `issued line 4`. A bad line in BODIES is reported alone, without the bodies that were held back before it.
+- `complete` refuses `-` for both of its files, and a second `--issued`.
