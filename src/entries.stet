@@ -159,8 +159,44 @@ pub spec fn are_not_numbers(line_numbers: [Int], entries: [Entry]) -> Bool {
   }
 }
 
-// Returns the numbers that the old module accepts, as it cleans them. It fails if any entries
-// aren't numbers, since one that's in use may be hidden in their text, as in "0123,Smith".
+// A number after cleaning, and the line that it's on.
+pub data NumberLine { line_number: Int, number: Number }
+
+// There's one item for each entry, in the same order.
+pub spec fn are_numbers_of(lines: [NumberLine], entries: [Entry]) -> Bool {
+  lines.size == entries.size and every at, line in lines {
+    line.line_number == entries[at].line_number and was_cleaned_to(entries[at], line.number)
+  }
+}
+
+// Cleans every entry. It fails if any aren't numbers, since one that's in use may be hidden in
+// their text, as in "0123,Smith".
+pub fn numbers_of(entries: [Entry]) -> List<NumberLine> {
+  claim if succeeds { are_numbers_of(result, entries) }
+  claim fails == (Legacy.clean returned none)
+  claim if fails NotNumbers { line_numbers: named } { are_not_numbers(named, entries) }
+
+  var lines = List<NumberLine>(), line_numbers = List<Int>()
+  spec var all = List<Cleaned>()
+  for at, entry in entries {
+    invariant were_cleaned_to(entries[..at], all) and line_numbers == lines_refused(all)
+    invariant line_numbers.size > 0 or are_numbers_of(lines, entries[..at])
+
+    cleaned = entry.number()
+    spec all = all + [Cleaned { entry, number: cleaned }]
+    if cleaned is some(number) {
+      lines.push(NumberLine { line_number: entry.line_number, number })
+    } else {
+      line_numbers.push(entry.line_number)
+    }
+  }
+
+  if not line_numbers.is_empty() { fail NotNumbers { line_numbers } }
+  lines
+}
+
+// Returns the numbers that the old module accepts, as it cleans them. It fails as `numbers_of`
+// does.
 pub fn accepted_by_old_module(issued: [Entry]) -> List<Number> {
   claim if succeeds {
     every entry in issued { was_read_as_number(entry) }
@@ -182,23 +218,14 @@ pub fn accepted_by_old_module(issued: [Entry]) -> List<Number> {
   claim fails == (Legacy.clean returned none)
   claim if fails NotNumbers { line_numbers: named } { are_not_numbers(named, issued) }
 
-  var accepted = List<Number>(), line_numbers = List<Int>()
-  spec var all = List<Cleaned>()
-  for at, entry in issued {
-    invariant were_cleaned_to(issued[..at], all) and line_numbers == lines_refused(all)
-    invariant line_numbers.size > 0 or every done in issued[..at] {
+  var accepted = List<Number>()
+  for at, line in numbers_of(issued) {
+    invariant every done in issued[..at] {
       was_refused(done) or any number in accepted { was_accepted_as(done, number) }
     }
 
-    cleaned = entry.number()
-    spec all = all + [Cleaned { entry, number: cleaned }]
-    if cleaned is some(number) {
-      if entry.passes_old_module() { accepted.push(number) }
-    } else {
-      line_numbers.push(entry.line_number)
-    }
+    if issued[at].passes_old_module() { accepted.push(line.number) }
   }
 
-  if not line_numbers.is_empty() { fail NotNumbers { line_numbers } }
   accepted
 }

@@ -16,6 +16,13 @@ expect parse("luhn 18\09", 7) fails BadLine { line_number: 7, problem: :zero_byt
 
 expect entry(:luhn, " O0-l9").number() == Number { scheme: :luhn, digits: "0019" }
 
+expect numbers_of(parse_all("luhn O0-l9\n\nmod11 7")) == [
+  NumberLine { line_number: 1, number: Number { scheme: :luhn, digits: "0019" } },
+  NumberLine { line_number: 3, number: Number { scheme: :mod11, digits: "7" } },
+]
+
+expect numbers_of(parse_all("luhn x\nluhn 18\nluhn")) fails NotNumbers { line_numbers: [1, 3] }
+
 expect accepted_by_old_module([entry(:luhn, "0019"), entry(:luhn, " O0-l8"), entry(:luhn, "0")])
   == [Number { scheme: :luhn, digits: "0018" }]
 
