@@ -96,6 +96,23 @@ pub fn all_of(kind: Kind, length: Size) -> List<Mistake> {
   all
 }
 
+// Returns every mistake that can be made in this one number, of both kinds.
+pub fn possible_in(number: Digits) -> List<Mistake> {
+  var all = List<Mistake>()
+  for at in 0..number.size {
+    meant = digit_at(number, at)
+    for typed in 0..10 {
+      if typed != meant { all.push(Mistake { kind: :substitution, at, meant, typed }) }
+    }
+
+    if at + 1 < number.size and number[at + 1] != number[at] {
+      all.push(Mistake { kind: :swap, at, meant, typed: digit_at(number, at + 1) })
+    }
+  }
+
+  all
+}
+
 // Returns none unless both numbers are valid, and the mistake turns the first into the second.
 pub fn Demonstration.of(
   scheme: Scheme,

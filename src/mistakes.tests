@@ -1,3 +1,5 @@
+import ./helpers { every_number, slip_between }
+
 const swap_09 = Mistake { kind: :swap, at: 0, meant: 0, typed: 9 }
 const zero_for_six = Mistake { kind: :substitution, at: 0, meant: 6, typed: 0 }
 
@@ -24,4 +26,13 @@ test "no other pair does" {
 test "a mistake that's caught has no demonstration" {
   expect Demonstration.of(:mod11, swap_09, "094", "904") is none  // Only the first is valid.
   expect Demonstration.of(:mod11, swap_09, "096", "906") is none  // Only the second is.
+}
+
+test "the mistakes possible in a number reach each number that's one slip away, once" {
+  all = every_number(each(1..=3))
+  for meant in all {
+    made = possible_in(meant).map(mistake => ("{mistake.made_in(meant)}", mistake.kind))
+    expect made.sorted_by(((typed, _)) => typed)
+      == all.filter_map(typed => (typed, try slip_between(meant, typed)))
+  }
 }
