@@ -5,12 +5,14 @@ import system
 import ./checking
 import ./comparison
 import ./counting { Length, Tally }
-import ./entries { BadLine, Entry }
+import ./entries { BadLine, Entry, NumberLine }
 import ./exceptions { Exceptions }
 import ./legacy { Legacy }
 import ./mistakes { Kind }
 import ./numbers { Number, Scheme }
 import ./schemes
+import ./slip_report
+import ./slips
 import ./tally_report
 
 part promises
@@ -23,6 +25,7 @@ type Command =
   | check(numbers: cli.FileOrDash, CheckOptions)  // accept or refuse each number
   | complete(bodies: cli.FileOrDash)              // add a check digit to each new number
   | mistakes(MistakesOptions)                     // count the typing mistakes that a scheme misses
+  | slips(issued: cli.FileOrDash, CheckOptions)   // list the slips in issued numbers that pass
 
 data CheckOptions {
   exceptions: cli.File?,  // a list from the exceptions command
@@ -51,6 +54,11 @@ fn read_entries(file: cli.FileOrDash) -> List<Entry> {
       io.Error(reason) => "{reason}"
     })
   }
+}
+
+fn read_numbers(file: cli.FileOrDash) -> List<NumberLine> {
+  all = read_entries(file)
+  entries.numbers_of(all) catch e { fail Failure.not_numbers(e.line_numbers) }
 }
 
 fn read_exceptions(file: cli.File?) -> Exceptions {
@@ -139,6 +147,13 @@ fn count_mistakes(options: MistakesOptions) -> u8 {
   0
 }
 
+fn list_slips(file: cli.FileOrDash, list_file: cli.File?) -> u8 {
+  issued = read_numbers(file)
+  findings = slips.find_all(issued, read_exceptions(list_file))
+  print(slip_report.text_of(findings))
+  if findings.any(finding => finding.is_harmful()) { 1 } else { 0 }
+}
+
 fn run(command: Command) -> u8 {
   claim if succeeds { was_carried_out(command, result) }
   claim if fails { had_cause_to_fail(command) }
@@ -154,6 +169,7 @@ fn run(command: Command) -> u8 {
     :check(numbers, options) => check(numbers, options.exceptions)
     :complete(bodies) => complete(bodies)
     :mistakes(options) => count_mistakes(options)
+    :slips(issued, options) => list_slips(issued, options.exceptions)
   }
 }
 

@@ -264,7 +264,7 @@ test "mistakes needs a scheme and room for a check digit" with scenarios {
 }
 
 test "input that can't be read gives no result" with scenarios {
-  command = each("compare", "exceptions", "check", "complete")
+  command = each("compare", "exceptions", "check", "complete", "slips")
   with_tool(() => {
     expect run_command("{command} x") == failure("\"x\": no such file or folder")
     expect run_command("{command} -", input: "weighted731 0123\nisbn 12")
@@ -283,7 +283,7 @@ test "a reader that goes away ends the tool with 141" with scenarios {
 }
 
 test "a file whose lines end with CR alone isn't taken for one line" with scenarios {
-  command = each("compare", "exceptions", "check", "complete")
+  command = each("compare", "exceptions", "check", "complete", "slips")
   with_tool(() => {
     expect run_command("{command} -", input: "weighted731 0123\rverhoeff 00\r")
       == failure("line 1: the line has a line break in it that isn't LF or CR LF")
@@ -382,5 +382,112 @@ test "exceptions lists from a file of numbers, or names each line that isn't one
 
     made = run_command("exceptions -", input: mended)
     expect made.exit_code == 0 and Exceptions.from_json(made.stdout).exceptions.keys() == listed
+  })
+}
+
+// Returns an exception list with just these numbers, as someone might write it by hand.
+fn list_of(numbers: [Number]) -> Text {
+  items = numbers.map(
+    number => `{"scheme":"` + number.scheme.name + `","digits":"` + number.digits + `"}`
+  )
+  `{"exceptions":[` + items.join(",") + "]}"
+}
+
+test "slips lists each slip that check accepts, and then the totals" with scenarios {
+  with_tool(() => {
+    input = "weighted731 0123\nweighted731 0125\n"
+    expect run_command("slips - --exceptions list", input: input) == CommandResult {
+      exit_code: 1,
+      stdout: lines([
+        "line 1: weighted731 0123 -> 0103: reaches nobody, through an exception",
+        "line 1: weighted731 0123 -> 0125: reaches line 2, through an exception",
+        "line 1: weighted731 0123 -> 0723: reaches nobody, through an exception",
+        "line 1: weighted731 0123 -> 4123: reaches nobody, through an exception",
+        "line 2: weighted731 0125 -> 0123: reaches line 1, through an exception",
+        "weighted731: 2 numbers",
+        "  substitutions: 72 possible, 5 undetected, 5 through an exception, 2 to another customer",
+        "  neighbor swaps: 6 possible, 0 undetected, 0 through an exception, 0 to another customer",
+      ]),
+    }
+  })
+}
+
+test "slips counts a repeated number once, and gives the schemes in their order" with scenarios {
+  with_tool(() => {
+    input = "mod11 19\nluhn 901\nluhn O9-1\n\nluhn 091\nluhn 00\n"
+    expect run_command("slips -", input: input) == CommandResult {
+      exit_code: 1,
+      stdout: lines([
+        "line 2: luhn 901 -> 091: reaches line 3",
+        "line 3: luhn 091 -> 901: reaches line 2",
+        "luhn: 3 numbers",
+        "  substitutions: 72 possible, 0 undetected, 0 through an exception, 0 to another customer",
+        "  neighbor swaps: 4 possible, 2 undetected, 0 through an exception, 2 to another customer",
+        "mod11: 1 number",
+        "  substitutions: 18 possible, 0 undetected, 0 through an exception, 0 to another customer",
+        "  neighbor swaps: 1 possible, 0 undetected, 0 through an exception, 0 to another customer",
+      ]),
+    }
+  })
+}
+
+test "slips names each refused number, such as one with a second column" with scenarios {
+  input = lines([
+    "verhoeff 2363",
+    "weighted731 0123",
+    "luhn 7",
+    "weighted731 0123 2020-01-05",
+    "weighted731 01-23",
+  ])
+
+  with_tool(() => {
+    expect run_command("slips -", input: input) == CommandResult {
+      exit_code: 1,
+      stdout: lines([
+        "line 2: weighted731 0123: refused",
+        "line 3: luhn 7: refused",
+        "line 4: weighted731 012320200105: refused",
+        "verhoeff: 1 number",
+        "  substitutions: 36 possible, 0 undetected, 0 through an exception, 0 to another customer",
+        "  neighbor swaps: 3 possible, 0 undetected, 0 through an exception, 0 to another customer",
+      ]),
+    }
+  })
+}
+
+test "slips exits with 0 if no number is refused and no slip reaches a line" with scenarios {
+  // Neither of the last two covers a slip: one has another zero, and one another scheme.
+  listed = [
+    Number { scheme: :weighted731, digits: "0123" },
+    Number { scheme: :weighted731, digits: "00125" },
+    Number { scheme: :luhn, digits: "0124" },
+  ]
+
+  with_tool(() => {
+    scenarios.write_file("other", list_of(listed))
+    expect run_command("slips - -e other", input: "weighted731 0125\n") == CommandResult {
+      stdout: lines([
+        "line 1: weighted731 0125 -> 0123: reaches nobody, through an exception",
+        "weighted731: 1 number",
+        "  substitutions: 36 possible, 1 undetected, 1 through an exception, 0 to another customer",
+        "  neighbor swaps: 3 possible, 0 undetected, 0 through an exception, 0 to another customer",
+      ]),
+    }
+
+    expect run_command("slips -", input: each("", "\n \n")) == CommandResult {}
+  })
+}
+
+test "slips fails as exceptions does for its file, and then as check does for its list"
+    with scenarios {
+  with_tool(() => {
+    expect run_command("slips - -e x", input: "luhn 18,Smith\nluhn 18\nluhn\n") == CommandResult {
+      exit_code: 2,
+      stderr: "changeover: line 1: it isn't a number\nchangeover: line 3: it isn't a number\n",
+    }
+
+    options = each("-e x", "-e issued", "-e list -e list", "-e -")
+    failed = run_command("slips - {options}", input: "luhn 18")
+    expect failed.exit_code == 2 and failed == run_command("check - {options}", input: "luhn 18")
   })
 }

@@ -104,6 +104,7 @@ spec fn was_carried_out(command: Command, exit_code: u8) -> Bool {
     :exceptions(file) => did_list_exceptions(file) and exit_code == 0
     :complete(file) => did_complete(file) and exit_code == 0
     :mistakes(options) => did_count_mistakes(options) and exit_code == 0
+    :slips(_, _) => exit_code <= 1
   }
 }
 
@@ -114,6 +115,6 @@ spec fn had_cause_to_fail(command: Command) -> Bool {
     or entries.parse_all failed _
     or io.read failed _
     or Exceptions.from_json failed _
-    or (command is :exceptions(_) | :complete(_) and Legacy.clean returned none)
+    or (command is :exceptions(_) | :complete(_) | :slips(_, _) and Legacy.clean returned none)
     or io.with_stdout failed _
 }

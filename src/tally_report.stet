@@ -3,7 +3,7 @@ import big { Nat }
 import ./counting { Tally, Undetected }
 import ./mistakes { Kind }
 
-table heading(kind: Kind) -> Str {
+pub table heading(kind: Kind) -> Str {
   :substitution => "substitutions"
   :swap         => "neighbor swaps"
 }

@@ -27,7 +27,8 @@ expect_text err 'no such file or folder'
 
 # Output that was lost mustn't look like a result.
 onto_full_disk() { "$@" > /dev/full; }
-for command in 'compare issued' 'exceptions issued' 'check issued' 'complete issued' 'mistakes luhn 3'
+for command in 'compare issued' 'exceptions issued' 'check issued' 'complete issued' \
+  'mistakes luhn 3' 'slips issued'
 do
   expect_exit 3 onto_full_disk "$PROGRAM" $command
   expect_text err 'the output is incomplete'
