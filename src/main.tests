@@ -1,5 +1,6 @@
 // These tests run the real main, and the real C code, on a simulated machine.
 import server/scenarios { CommandResult, run_command, start_command }
+import ./helpers { every_number, slip_between }
 import ./legacy { Legacy }
 import ./numbers { Digit }
 
@@ -489,5 +490,106 @@ test "slips fails as exceptions does for its file, and then as check does for it
     options = each("-e x", "-e issued", "-e list -e list", "-e -")
     failed = run_command("slips - {options}", input: "luhn 18")
     expect failed.exit_code == 2 and failed == run_command("check - {options}", input: "luhn 18")
+  })
+}
+
+// With so few digits, drawn numbers are often the same or one slip apart.
+table Few | digit: Str {
+  zero    | "0"
+  five    | "5"
+  nine    | "9"
+}
+
+type Short = List<Few> where 1 <= it.size <= 2
+
+// `completed` gives the digits their check digit.
+data Drawn { scheme: Scheme, digits: Short, completed: Bool }
+
+fn Drawn.body(self) -> Number {
+  Number { scheme: @scheme, digits: @digits.map(few => few.digit).join("") }
+}
+
+fn Drawn.number(self) -> Number {
+  if @completed { schemes.complete(@body()) } else { @body() }
+}
+
+fn file_of(numbers: [Number]) -> Text { numbers.map(number => "{number}\n").join("") }
+
+// The slow model of `slips`, which tries every number of the same length.
+fn modeled_slips(file: [Number], listed: [Number]) -> CommandResult {
+  var stdout = "", exit_code = 0, accepted = List<Scheme>()
+  var counts = Map<(Scheme, Kind), [Int; 4]>()
+  for at, meant in file {
+    if file[..at].has(meant) { continue }
+    if not (schemes.is_valid(meant) or listed.has(meant)) {
+      stdout.add("line {at + 1}: {meant}: refused\n")
+      exit_code = 1
+      continue
+    }
+
+    accepted.push(meant.scheme)
+    for digits in every_number(meant.digits.size) {
+      kind = slip_between(meant.digits, digits) else continue
+      typed = Number { scheme: meant.scheme, digits }
+      edit count = counts.get_or_insert((meant.scheme, kind), [0; 4])
+      count[0] += 1
+      if not (schemes.is_valid(typed) or listed.has(typed)) { continue }
+
+      count[1] += 1
+      stdout.add("line {at + 1}: {meant} -> {digits}: reaches ")
+      if file.find(typed) is some(other) {
+        stdout.add("line {other + 1}")
+        count[3] += 1
+        exit_code = 1
+      } else {
+        stdout.add("nobody")
+      }
+
+      if not (schemes.is_valid(meant) and schemes.is_valid(typed)) {
+        stdout.add(", through an exception")
+        count[2] += 1
+      }
+
+      stdout.add("\n")
+    }
+  }
+
+  for scheme in [Scheme.luhn, :mod11, :weighted731, :verhoeff] {
+    size = accepted.count(other => other == scheme)
+    if size == 0 { continue }
+    stdout.add("{scheme.name}: {size} number{if size == 1 { "" } else { "s" }}\n")
+    for (kind, name) in [(Kind.substitution, "substitutions"), (Kind.swap, "neighbor swaps")] {
+      count = (counts.get((scheme, kind)) else [0; 4]).map(total => total.with_commas())
+      stdout.add("  {name}: {count[0]} possible, {count[1]} undetected, ")
+      stdout.add("{count[2]} through an exception, {count[3]} to another customer\n")
+    }
+  }
+
+  CommandResult { exit_code, stdout }
+}
+
+test "slips agrees with trying every number" (drawn: List<Drawn>, on_list: List<Drawn>)
+    with scenarios {
+  file = drawn.map(one => one.number())
+  listed = Set.of(on_list.map(one => one.number())).keys()
+  with_tool(() => {
+    scenarios.write_file("drawn", list_of(listed))
+    expect run_command("slips - -e drawn", input: file_of(file)) == modeled_slips(file, listed)
+  })
+}
+
+test "slips agrees with trying every number, after a whole changeover" with scenarios {
+  var file = List<Number>()
+  for digits in every_number(3) {
+    for scheme in Scheme.all {
+      if Legacy.accepts(scheme, copy digits.bytes) { file.push(Number { scheme, digits }) }
+    }
+  }
+
+  with_tool(() => {
+    made = run_command("exceptions -", input: file_of(file)).stdout
+    scenarios.write_file("made", made)
+    expect run_command("slips - -e made", input: file_of(file))
+      == modeled_slips(file, Exceptions.from_json(made).exceptions.keys())
   })
 }
