@@ -7,6 +7,7 @@ import ./comparison
 import ./counting { Length, Tally }
 import ./entries { BadLine, Entry, NumberLine }
 import ./exceptions { Exceptions }
+import ./issuing
 import ./legacy { Legacy }
 import ./mistakes { Kind }
 import ./numbers { Number, Scheme }
@@ -23,13 +24,20 @@ type Command =
   | compare(issued: cli.FileOrDash)               // list the numbers on which old and new disagree
   | exceptions(issued: cli.FileOrDash)            // print the exception list for the issued numbers
   | check(numbers: cli.FileOrDash, CheckOptions)  // accept or refuse each number
-  | complete(bodies: cli.FileOrDash)              // add a check digit to each new number
+  | complete(CompleteOptions)                     // add a check digit to each new number
   | mistakes(MistakesOptions)                     // count the typing mistakes that a scheme misses
   | slips(issued: cli.FileOrDash, CheckOptions)   // list the slips in issued numbers that pass
 
 data CheckOptions {
   exceptions: cli.File?,  // a list from the exceptions command
 }
+
+data CompleteOptions {
+  bodies: cli.FileOrDash,
+  issued: cli.FileOrDash?,  // hold back each number that's one of these, or one slip from one
+}
+  where not (issued is some(file) and file.text() == "-" and bodies.text() == "-"),
+    "BODIES and --issued can't both be standard input"
 
 data MistakesOptions {
   scheme: Scheme,
@@ -38,27 +46,34 @@ data MistakesOptions {
 
 Command is cli.Cli
 CheckOptions is cli.Cli { exceptions as "-e --exceptions LIST" }
+CompleteOptions is cli.Cli { bodies as "BODIES", issued as "--issued ISSUED" }
 MistakesOptions is cli.Cli { scheme as "SCHEME", length as "LENGTH" }
 
+// Which of a command's files a line is in, and what a message calls it.
+table Source    | line: Str {
+  operand       | "line"
+  issued_option | "issued line"
+}
+
 // The ways that a run can fail. Each one holds the message for the user, or the lines to mend.
-type Failure = bad_input(Text) | not_numbers(line_numbers: List<Int>) | write_failed(Text)
+type Failure = bad_input(Text) | not_numbers(Source, line_numbers: List<Int>) | write_failed(Text)
 
 // Reads the whole file first, so that a bad line can't leave half a result behind.
-fn read_entries(file: cli.FileOrDash) -> List<Entry> {
+fn read_entries(file: cli.FileOrDash, source: Source = :operand) -> List<Entry> {
   claim if succeeds { were_read_from(file, result) }
   claim succeeds or fails :bad_input(_)
 
   entries.parse_all(io.reader_or_stdin(file.path()).read_all()) catch e {
     fail Failure.bad_input(match e {
-      BadLine(bad) => "line {bad.line_number}: {bad.problem.message}"
+      BadLine(bad) => "{source.line} {bad.line_number}: {bad.problem.message}"
       io.Error(reason) => "{reason}"
     })
   }
 }
 
-fn read_numbers(file: cli.FileOrDash) -> List<NumberLine> {
-  all = read_entries(file)
-  entries.numbers_of(all) catch e { fail Failure.not_numbers(e.line_numbers) }
+fn read_numbers(file: cli.FileOrDash, source: Source) -> List<NumberLine> {
+  all = read_entries(file, source)
+  entries.numbers_of(all) catch e { fail Failure.not_numbers(source, e.line_numbers) }
 }
 
 fn read_exceptions(file: cli.File?) -> Exceptions {
@@ -90,12 +105,15 @@ fn compare(file: cli.FileOrDash) -> u8 {
 
 fn list_exceptions(file: cli.FileOrDash) -> u8 {
   claim if succeeds { did_list_exceptions(file) and result == 0 }
-  claim if fails :not_numbers(named) { did_refuse_to_list(file, named) }
-  claim if Legacy.clean returned none { fails :not_numbers(_) }
+  claim if fails :not_numbers(source, named) {
+    source is :operand and did_refuse_to_list(file, named)
+  }
+
+  claim if Legacy.clean returned none { fails :not_numbers(_, _) }
 
   issued = read_entries(file)
   accepted = entries.accepted_by_old_module(issued) catch e {
-    fail Failure.not_numbers(e.line_numbers)
+    fail Failure.not_numbers(:operand, e.line_numbers)
   }
 
   list = Exceptions.needed_for(accepted)
@@ -130,7 +148,7 @@ fn complete(file: cli.FileOrDash) -> u8 {
   for at, entry in bodies {
     invariant are_completions_of(bodies[..at], numbers) and output == listing(numbers)
 
-    body = entry.number() else fail Failure.not_numbers([entry.line_number])
+    body = entry.number() else fail Failure.not_numbers(:operand, [entry.line_number])
     number = schemes.complete(body)
     spec numbers = numbers + [number]
     output.add("{number}\n")
@@ -138,6 +156,20 @@ fn complete(file: cli.FileOrDash) -> u8 {
 
   print(output)
   0
+}
+
+fn complete_clear_of(file: cli.FileOrDash, issued_file: cli.FileOrDash) -> u8 {
+  issued = read_numbers(issued_file, :issued_option)
+  bodies = read_numbers(file, :operand) catch :not_numbers(source, line_numbers) {
+    // As it does without --issued, it names only the first.
+    fail Failure.not_numbers(source, line_numbers.first_items(1))
+  }
+
+  decisions = issuing.decide_all(bodies, issued)
+  print(issuing.listing_of(decisions))
+  messages = issuing.messages_of(decisions)
+  report_held_back(messages)
+  if messages.is_empty() { 0 } else { 1 }
 }
 
 fn count_mistakes(options: MistakesOptions) -> u8 {
@@ -148,7 +180,7 @@ fn count_mistakes(options: MistakesOptions) -> u8 {
 }
 
 fn list_slips(file: cli.FileOrDash, list_file: cli.File?) -> u8 {
-  issued = read_numbers(file)
+  issued = read_numbers(file, :operand)
   findings = slips.find_all(issued, read_exceptions(list_file))
   print(slip_report.text_of(findings))
   if findings.any(finding => finding.is_harmful()) { 1 } else { 0 }
@@ -157,17 +189,21 @@ fn list_slips(file: cli.FileOrDash, list_file: cli.File?) -> u8 {
 fn run(command: Command) -> u8 {
   claim if succeeds { was_carried_out(command, result) }
   claim if fails { had_cause_to_fail(command) }
-  claim if command is :exceptions(file) and fails :not_numbers(named) {
-    did_refuse_to_list(file, named)
+  claim if command is :exceptions(file) and fails :not_numbers(source, named) {
+    source is :operand and did_refuse_to_list(file, named)
   }
 
-  claim if command is :exceptions(_) and Legacy.clean returned none { fails :not_numbers(_) }
+  claim if command is :exceptions(_) and Legacy.clean returned none { fails :not_numbers(_, _) }
 
   match command {
     :compare(issued) => compare(issued)
     :exceptions(issued) => list_exceptions(issued)
     :check(numbers, options) => check(numbers, options.exceptions)
-    :complete(bodies) => complete(bodies)
+    :complete(options) => if options.issued is some(issued) {
+      complete_clear_of(options.bodies, issued)
+    } else {
+      complete(options.bodies)
+    }
     :mistakes(options) => count_mistakes(options)
     :slips(issued, options) => list_slips(issued, options.exceptions)
   }
@@ -177,15 +213,23 @@ fn report_error(exit_code: u8, message: Str) -> u8 {
   io.report(exit_code, "changeover: {system.unquoted_line(message)}")
 }
 
-fn report_not_numbers(line_numbers: [Int]) -> u8 {
+// This doesn't use report_error, which would cut a long number short.
+fn report_held_back(messages: [Text]) {
+  for message in messages { io.print_error("changeover: {message}") }
+}
+
+fn report_not_numbers(source: Source, line_numbers: [Int]) -> u8 {
   // Each line has one message, in order, and there's no other.
   claim report_error.calls.size == line_numbers.size
   claim before report_error(_, message) {
     line_numbers.get(report_error.calls.size) is some(next)
-      and message == "line {next}: it isn't a number"
+      and message == "{source.line} {next}: it isn't a number"
   }
 
-  for line_number in line_numbers { _ = report_error(2, "line {line_number}: it isn't a number") }
+  for line_number in line_numbers {
+    _ = report_error(2, "{source.line} {line_number}: it isn't a number")
+  }
+
   2
 }
 
@@ -203,7 +247,9 @@ fn main() -> u8 {
   // The lines that aren't numbers are reported once, as they were found.
   claim report_not_numbers.calls.size <= 1
   claim after run(_) failed failure {
-    if failure is :not_numbers(named) { result == 2 and report_not_numbers(named) called }
+    if failure is :not_numbers(source, named) {
+      result == 2 and report_not_numbers(source, named) called
+    }
   }
 
   // Nothing is printed around its output. Those two only print --help, in place of a command.
@@ -213,7 +259,7 @@ fn main() -> u8 {
   run(command) catch failure {
     match failure {
       :bad_input(message) => report_error(2, message)
-      :not_numbers(line_numbers) => report_not_numbers(line_numbers)
+      :not_numbers(source, line_numbers) => report_not_numbers(source, line_numbers)
       :write_failed(message) => report_error(3, message)
     }
   }

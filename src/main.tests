@@ -593,3 +593,91 @@ test "slips agrees with trying every number, after a whole changeover" with scen
       == modeled_slips(file, Exceptions.from_json(made).exceptions.keys())
   })
 }
+
+fn messages(texts: [Str]) -> Text { texts.map(text => "changeover: {text}\n").join("") }
+
+fn complete_with(taken: Str, bodies: Str) -> CommandResult {
+  scenarios.write_file("taken", taken)
+  run_command("complete - --issued taken", input: bodies)
+}
+
+test "complete holds back a number that's one slip from an issued one" with scenarios {
+  with_tool(() => {
+    bodies = "weighted731 012\nweighted731 013\nluhn 012\nweighted731 0012\n"
+    expect complete_with("weighted731 O1-23\n", bodies) == CommandResult {
+      exit_code: 1,
+      stdout: lines(["weighted731 0136", "luhn 0125", "weighted731 00125"]),
+      stderr: messages(["line 1: weighted731 0125 is one slip from 0123"]),
+    }
+  })
+}
+
+test "complete names each body that it holds back, in order and with its reason" with scenarios {
+  with_tool(() => {
+    bodies = "luhn 09\nluhn 90\nluhn 9-0\nluhn 09\nluhn 1\nluhn 2\n"
+    expect complete_with("luhn 092\nluhn 18\n", bodies) == CommandResult {
+      exit_code: 1,
+      stdout: lines(["luhn 901", "luhn 26"]),
+      stderr: messages([
+        "line 1: luhn 091 is one slip from 092",
+        "line 3: luhn 901 is taken",
+        "line 4: luhn 091 is one slip from 092",
+        "line 5: luhn 18 is taken",
+      ]),
+    }
+  })
+}
+
+test "complete exits with 0 if it holds nothing back, as it does without --issued" with scenarios {
+  with_tool(() => {
+    expect complete_with("luhn 26", "\nluhn 1") == CommandResult { stdout: "luhn 18\n" }
+    expect complete_with("", "") == CommandResult {}
+    expect run_command("complete -", input: "luhn 1\nluhn 1")
+      == CommandResult { stdout: "luhn 18\nluhn 18\n" }
+  })
+}
+
+test "a long number that's held back is named in full" with scenarios {
+  zeros = "0".repeat(1100)
+  with_tool(() => {
+    expect complete_with("luhn {zeros}1", "luhn {zeros}").stderr
+      == messages(["line 1: luhn {zeros}0 is one slip from {zeros}1"])
+  })
+}
+
+test "complete reads the issued numbers first, and says that a bad line is theirs" with scenarios {
+  bodies = each("weighted731 012\n", "luhn x", "isbn 1")
+  with_tool(() => {
+    expect complete_with("luhn 18\nweighted731 0123,Smith\n", bodies)
+      == failure("issued line 2: it isn't a number")
+    expect complete_with("luhn\n\nluhn x", bodies) == CommandResult {
+      exit_code: 2,
+      stderr: messages(["issued line 1: it isn't a number", "issued line 3: it isn't a number"]),
+    }
+
+    expect complete_with("luhn x\nluhn 18\0", bodies)
+      == failure("issued line 2: the line has a zero byte in it")
+    expect run_command("complete - --issued x", input: bodies)
+      == failure("\"x\": no such file or folder")
+  })
+}
+
+test "a bad body is reported alone, as it is without --issued" with scenarios {
+  bodies = each("luhn 1\nluhn 2\nluhn x\nluhn y", "luhn 1\nluhn x\nisbn 1")
+  with_tool(() => {
+    failed = complete_with("luhn 18", bodies)
+    expect failed.exit_code == 2 and failed == run_command("complete -", input: bodies)
+  })
+}
+
+test "complete takes one file of issued numbers, and one file from standard input" with scenarios {
+  with_tool(() => {
+    scenarios.write_file("bodies", "luhn 1")
+    expect run_command("complete bodies --issued -", input: "luhn 18")
+      == CommandResult { exit_code: 1, stderr: messages(["line 1: luhn 18 is taken"]) }
+    expect run_command("complete - --issued -", input: "luhn 18")
+      == failure("BODIES and --issued can't both be standard input (see --help)")
+    expect run_command("complete bodies --issued bodies --issued -")
+      == failure("--issued was given twice (see --help)")
+  })
+}

@@ -102,7 +102,11 @@ spec fn was_carried_out(command: Command, exit_code: u8) -> Bool {
     :compare(file) => did_compare(file, exit_code)
     :check(file, options) => did_check(file, options.exceptions, exit_code)
     :exceptions(file) => did_list_exceptions(file) and exit_code == 0
-    :complete(file) => did_complete(file) and exit_code == 0
+    :complete(options) => if options.issued is not none {
+      exit_code <= 1
+    } else {
+      did_complete(options.bodies) and exit_code == 0
+    }
     :mistakes(options) => did_count_mistakes(options) and exit_code == 0
     :slips(_, _) => exit_code <= 1
   }

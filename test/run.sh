@@ -28,7 +28,7 @@ expect_text err 'no such file or folder'
 # Output that was lost mustn't look like a result.
 onto_full_disk() { "$@" > /dev/full; }
 for command in 'compare issued' 'exceptions issued' 'check issued' 'complete issued' \
-  'mistakes luhn 3' 'slips issued'
+  'mistakes luhn 3' 'slips issued' 'complete issued --issued issued'
 do
   expect_exit 3 onto_full_disk "$PROGRAM" $command
   expect_text err 'the output is incomplete'
