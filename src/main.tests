@@ -681,3 +681,49 @@ test "complete takes one file of issued numbers, and one file from standard inpu
       == failure("--issued was given twice (see --help)")
   })
 }
+
+// The slow model of `complete --issued`, which compares each new number with every taken one.
+fn modeled_completion(in_use: [Number], bodies: [Number]) -> CommandResult {
+  var taken = copy in_use, expected = CommandResult {}
+  for at, body in bodies {
+    number = schemes.complete(body)
+    near = taken
+      .filter(other => other.scheme == number.scheme)
+      .filter(other => slip_between(other.digits, number.digits) is not none)
+      .sorted_by(other => other.digits.to_int() else panic("these are short"))
+    if taken.has(number) {
+      expected.stderr.add("changeover: line {at + 1}: {number} is taken\n")
+    } else if near.first() is some(other) {
+      expected.stderr.add("changeover: line {at + 1}: {number} is one slip from {other.digits}\n")
+    } else {
+      expected.stdout.add("{number}\n")
+      taken.push(number)
+    }
+  }
+
+  CommandResult { ..expected, exit_code: if expected.stderr == "" { 0 } else { 1 } }
+}
+
+test "complete agrees with comparing every pair" (drawn: List<Drawn>, wanted: List<Drawn>)
+    with scenarios {
+  in_use = drawn.map(one => one.number())
+  bodies = wanted.map(one => one.body())
+  with_tool(() => {
+    expect complete_with(file_of(in_use), file_of(bodies)) == modeled_completion(in_use, bodies)
+  })
+}
+
+test "complete fills a crowded range with numbers that no slip connects" with scenarios {
+  scheme = each(Scheme.all)
+  in_use = List.filled_by(20, n => Number { scheme, digits: (n * 37).zero_pad(3) })
+  bodies = every_number(2).reversed().map(digits => Number { scheme, digits })
+  with_tool(() => {
+    completed = complete_with(file_of(in_use), file_of(bodies))
+    expect completed == modeled_completion(in_use, bodies) and completed.stdout != ""
+
+    // Even with the old numbers all accepted, no slip leads to another customer.
+    scenarios.write_file("all", list_of(in_use))
+    found = run_command("slips - -e all", input: file_of(in_use) + completed.stdout)
+    expect found.exit_code == 0 and found.stdout.contains("reaches nobody")
+  })
+}

@@ -1,0 +1,44 @@
+#!/bin/sh
+# Runs 200,000 zero-padded numbers of 8 digits through slips and complete --issued, in $PROGRAM.
+set -eu
+
+same() { [ "$2" = "$3" ] || { echo "$1: expected $3, but got $2"; exit 1; }; }
+
+# Each command has a minute, and has something to report.
+expect_findings() {
+  code=0
+  timeout 60 "$PROGRAM" "$@" > out 2> err || code=$?
+  same "exit code of $*" "$code" 1
+}
+
+# The old module dropped the zeros, so it gave each body the check digit of its shorter form.
+seq 1 200000 | sed 's/^/verhoeff /' | "$PROGRAM" complete - |
+  awk '{ printf "verhoeff %08d\n", $2 }' > issued
+"$PROGRAM" exceptions issued > list 2> summary
+same summary "$(cat summary)" "200,000 issued, 200,000 accepted by the old module, 200,000 listed"
+
+expect_findings slips issued --exceptions list
+cat > totals <<'END'
+verhoeff: 200,000 numbers
+  substitutions: 14,400,000 possible, 1,622,230 undetected, 1,622,230 through an exception, 22,230 to another customer
+  neighbor swaps: 1,180,003 possible, 138,436 undetected, 138,436 through an exception, 6,202 to another customer
+END
+tail -n 3 out | cmp - totals
+same "slips listed" "$(grep -c -- '->' out)" 1760666
+same "slips to another customer" "$(grep -c 'reaches line' out)" 28432
+
+# The first half of these bodies are in use. Each one is printed or named.
+seq -f 'verhoeff %07.0f' 100001 300000 > bodies
+expect_findings complete bodies --issued issued
+same "held back" "$(grep -c '' err)" 100095
+same "printed" "$(grep -c '' out)" 99905
+
+# No slip leads from a new number to any customer.
+cat issued out > grown
+expect_findings slips grown --exceptions list
+same "slips to another customer" "$(grep -c 'reaches line' out)" 28432
+
+# A number has no limit on its length here either.
+{ printf 'verhoeff '; seq 1 1500 | tr -d '\n'; } | "$PROGRAM" complete - --issued issued > long
+"$PROGRAM" slips long > out
+grep -q 'substitutions: 44,046 possible, 0 undetected' out
