@@ -7,7 +7,7 @@ import ./schemes { is_valid }
 pub data Checked { report: Text, has_refusals: Bool }
 
 spec fn is_refused(cleaned: Cleaned, list: Exceptions) -> Bool {
-  not (cleaned.number is some(number) and (is_valid(number) or list.exceptions.has(number)))
+  not (cleaned.number is some(number) and list.accepts(number))
 }
 
 // This spells out the words, so that a slip in the table of verdicts can't change it too.

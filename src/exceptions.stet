@@ -19,6 +19,11 @@ pub fn Exceptions.empty() -> Exceptions { Exceptions { exceptions: Set() } }
 
 pub fn Exceptions.size(self) -> Size { @exceptions.size }
 
+// What `check` means by "accepted", with this list.
+pub spec fn Exceptions.accepts(self, number: Number) -> Bool {
+  is_valid(number) or @exceptions.has(number)
+}
+
 pub fn Exceptions.verdict(self, number: Number) -> Verdict {
   claim (result is :valid) == is_valid(number)
 

@@ -1,8 +1,10 @@
 // Keeps new numbers clear of those that are taken.
 import ./entries { NumberLine }
-import ./mistakes
+import ./mistakes { differ_by, is_one_slip }
 import ./numbers { Digits, Number }
 import ./schemes
+
+part proofs/issuing
 
 // Why a new number can't be used.
 pub type Clash = taken | one_slip_from(Digits)
@@ -10,13 +12,88 @@ pub type Clash = taken | one_slip_from(Digits)
 // A body's line and its completed number, which is held back if it has a clash.
 pub data Decision { line_number: Int, number: Number, clash: Clash? }
 
+// The reason is true, and there's none only if the number is clear of all that are taken.
+spec fn is_clash_with(taken: [Number], number: Number, clash: Clash?) -> Bool {
+  match clash {
+    none => every other in taken { other != number and not is_one_slip(number, other) }
+    some(:taken) => taken.has(number)
+    some(:one_slip_from(digits)) => not taken.has(number)
+      and (any other in taken { is_one_slip(number, other) and other.digits == digits })
+      and every other in taken {
+        if is_one_slip(number, other) { digits <= other.digits }
+      }
+  }
+}
+
+// The numbers that aren't held back, in order.
+pub spec fn cleared(decisions: [Decision]) -> List<Number> {
+  decisions.filter(decision => decision.clash is none).map(decision => decision.number)
+}
+
+spec fn taken_after(issued: [NumberLine], decisions: [Decision]) -> List<Number> {
+  issued.map(line => line.number) + cleared(decisions)
+}
+
+// The number is valid, and is the body with one more digit.
+spec fn completes(decision: Decision, body: NumberLine) -> Bool {
+  number = decision.number
+  decision.line_number == body.line_number
+    and schemes.is_valid(number)
+    and number.scheme == body.number.scheme
+    and number.digits[..number.digits.size - 1] == body.number.digits
+}
+
+// Each body has one decision, in order, which goes by the issued numbers and those cleared before
+// it.
+pub spec fn are_decisions_on(
+  decisions: [Decision],
+  bodies: [NumberLine],
+  issued: [NumberLine],
+) -> Bool {
+  decisions.size == bodies.size and every at, decision in decisions {
+    completes(decision, bodies[at])
+      and is_clash_with(taken_after(issued, decisions[..at]), decision.number, decision.clash)
+  }
+}
+
+spec fn are_apart(a: Number, b: Number) -> Bool {
+  a != b and not is_one_slip(a, b) and not is_one_slip(b, a)
+}
+
+// No new number can be taken for an issued one or another new one, nor one of those for it.
+pub spec fn are_all_clear(new: [Number], issued: [NumberLine]) -> Bool {
+  every at, number in new {
+    (every line in issued { are_apart(number, line.number) })
+      and every earlier in 0..at { are_apart(number, new[earlier]) }
+  }
+}
+
 fn clash_of(number: Number, taken: Set<Number>) -> Clash? {
+  claim is_clash_with(taken.keys(), number, result)
+
   if taken.has(number) { return :taken }
 
   var near = List<Digits>()
-  for mistake in mistakes.possible_in(number.digits) {
+  possible = mistakes.possible_in(number.digits)
+  for at, mistake in possible {
+    invariant every digits in near {
+      any other in taken { is_one_slip(number, other) and other.digits == digits }
+    }
+
+    invariant every done in possible[..at] {
+      every other in taken {
+        if other.scheme == number.scheme and differ_by(done, number.digits, other.digits) {
+          near.has(other.digits)
+        }
+      }
+    }
+
     typed = Number { scheme: number.scheme, digits: mistake.made_in(number.digits) }
     if taken.has(typed) { near.push(typed.digits) }
+  }
+
+  prove every other in taken {
+    if is_one_slip(number, other) { near.has(other.digits) }
   }
 
   // They all have the same length, so the order of their texts is that of their values.
@@ -25,12 +102,25 @@ fn clash_of(number: Number, taken: Set<Number>) -> Clash? {
 
 // Completes each body in turn. A number that isn't held back is taken from then on.
 pub fn decide_all(bodies: [NumberLine], issued: [NumberLine]) -> List<Decision> {
+  claim are_decisions_on(result, bodies, issued)
+  claim are_all_clear(cleared(result), issued)
+
   var taken = Set.of(issued.map(line => line.number)), decisions = List<Decision>()
-  for body in bodies {
+  for at, body in bodies {
+    invariant are_decisions_on(decisions, bodies[..at], issued)
+    invariant are_all_clear(cleared(decisions), issued)
+    invariant every number: Number {
+      taken.has(number) == taken_after(issued, decisions).has(number)
+    }
+
     number = schemes.complete(body.number)
     clash = clash_of(number, taken)
+    decision = Decision { line_number: body.line_number, number, clash }
+    proof same_clash(taken.keys(), taken_after(issued, decisions), number, clash)
+    proof one_more_decision(decisions, decision, bodies, issued)
+    proof stays_clear(decisions, decision, issued)
     if clash is none { taken.add(number) }
-    decisions.push(Decision { line_number: body.line_number, number, clash })
+    decisions.push(decision)
   }
 
   decisions
@@ -38,18 +128,43 @@ pub fn decide_all(bodies: [NumberLine], issued: [NumberLine]) -> List<Decision> 
 
 // Returns a line for each number that isn't held back.
 pub fn listing_of(decisions: [Decision]) -> Text {
+  claim result
+    == cleared(decisions).flat_map(number => "{number.scheme.name} {number.digits}\n".bytes)
+
   var listing = ""
-  for decision in decisions {
+  for at, decision in decisions {
+    invariant listing
+      == cleared(decisions[..at]).flat_map(number => "{number.scheme.name} {number.digits}\n".bytes)
+
     if decision.clash is none { listing.add("{decision.number}\n") }
   }
 
   listing
 }
 
-// Returns a message for each number that is.
+spec fn wording(decision: Decision) -> List<u8> {
+  start = "line {decision.line_number}: {decision.number.scheme.name} {decision.number.digits}"
+  if decision.clash is some(:one_slip_from(other)) {
+    start + " is one slip from {other}"
+  } else {
+    start + " is taken"
+  }
+}
+
+// Each number that's held back has one message, in order, and no other number has one.
+pub spec fn are_messages_for(messages: [Text], decisions: [Decision]) -> Bool {
+  held_back = decisions.filter(decision => decision.clash is not none)
+  messages.size == held_back.size
+    and every at, message in messages { message == wording(held_back[at]) }
+}
+
 pub fn messages_of(decisions: [Decision]) -> List<Text> {
+  claim are_messages_for(result, decisions)
+
   var messages = List<Text>()
-  for decision in decisions {
+  for at, decision in decisions {
+    invariant are_messages_for(messages, decisions[..at])
+
     clash = decision.clash else continue
     reason = match clash {
       :taken => "is taken"

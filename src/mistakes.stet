@@ -2,6 +2,8 @@
 import ./numbers { Digit, Digits, Number, Scheme, digit_at }
 import ./schemes { is_valid }
 
+part proofs/mistakes
+
 pub type Kind = substitution | swap
 
 // A substitution types `typed` where the digit at index `at` should be `meant`. So does a swap,
@@ -31,6 +33,11 @@ pub spec fn differ_by(mistake: Mistake, meant: [u8], typed: [u8]) -> Bool {
     and every i in 0..meant.size { at <= i <= last or meant[i] == typed[i] }
 }
 
+pub spec fn is_one_slip(meant: Number, typed: Number) -> Bool {
+  meant.scheme == typed.scheme
+    and any mistake: Mistake { differ_by(mistake, meant.digits, typed.digits) }
+}
+
 // A substitution involves one digit, and a swap involves its neighbor too.
 pub spec fn digits_of(kind: Kind, digit: Digit, neighbor: Digit) -> List<u8> {
   if kind is :swap { [u8('0' + digit), u8('0' + neighbor)] } else { [u8('0' + digit)] }
@@ -54,8 +61,20 @@ pub fn Mistake.typed_digits(self) -> Digits {
   }
 }
 
+// The number has the mistake's meant digits, so the mistake can be made in it.
+pub spec fn Mistake.fits(self, number: [u8]) -> Bool {
+  @at < number.size
+    and number[@at] == '0' + @meant
+    and (@kind is :substitution or (@at + 1 < number.size and number[@at + 1] == '0' + @typed))
+}
+
 // Returns what is typed when this mistake is made in a number that has its meant digits.
 pub fn Mistake.made_in(self, number: Digits) -> Digits {
+  claim if @fits(number) { differ_by(self, number, result) }
+  claim every other: List<u8> {
+    if differ_by(self, number, other) { other == result }
+  }
+
   typed = @typed_digits()
   "{number[..@at]}{typed}{number[@at + typed.size..]}"
 }
@@ -96,12 +115,51 @@ pub fn all_of(kind: Kind, length: Size) -> List<Mistake> {
   all
 }
 
+// How many mistakes of this kind start in the first `count` digits: each digit can be typed as nine
+// others, and swapped with the next if that's different.
+pub spec fn count_possible(kind: Kind, number: [u8], count: Int) -> Int {
+  match kind {
+    :substitution => 9 * count
+    :swap =>
+      range_list(0, count).count(at => 0 <= at < number.size - 1 and number[at] != number[at + 1])
+  }
+}
+
 // Returns every mistake that can be made in this one number, of both kinds.
 pub fn possible_in(number: Digits) -> List<Mistake> {
+  claim every mistake: Mistake { result.has(mistake) == mistake.fits(number) }
+  claim result.all_distinct(mistake => mistake)
+  claim every kind: Kind {
+    result.count(mistake => mistake.kind == kind) == count_possible(kind, number, number.size)
+  }
+
   var all = List<Mistake>()
   for at in 0..number.size {
+    invariant every mistake: Mistake {
+      all.has(mistake) == (mistake.fits(number) and mistake.at < at)
+    }
+
+    invariant all.all_distinct(mistake => mistake)
+    invariant every kind: Kind {
+      all.count(mistake => mistake.kind == kind) == count_possible(kind, number, at)
+    }
+
     meant = digit_at(number, at)
     for typed in 0..10 {
+      invariant every mistake: Mistake {
+        all.has(mistake)
+          == (mistake.fits(number)
+            and (mistake.at < at
+              or (mistake.at == at and mistake.kind is :substitution and mistake.typed < typed)))
+      }
+
+      invariant all.all_distinct(mistake => mistake)
+      invariant every kind: Kind {
+        all.count(mistake => mistake.kind == kind)
+          == count_possible(kind, number, at)
+            + if kind is :swap { 0 } else { typed - Int(meant < typed) }
+      }
+
       if typed != meant { all.push(Mistake { kind: :substitution, at, meant, typed }) }
     }
 
