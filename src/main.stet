@@ -7,13 +7,13 @@ import ./comparison
 import ./counting { Length, Tally }
 import ./entries { BadLine, Entry, NumberLine }
 import ./exceptions { Exceptions }
-import ./issuing
+import ./issuing { Decision }
 import ./legacy { Legacy }
 import ./mistakes { Kind }
 import ./numbers { Number, Scheme }
 import ./schemes
 import ./slip_report
-import ./slips
+import ./slips { Finding }
 import ./tally_report
 
 part promises
@@ -72,6 +72,11 @@ fn read_entries(file: cli.FileOrDash, source: Source = :operand) -> List<Entry> 
 }
 
 fn read_numbers(file: cli.FileOrDash, source: Source) -> List<NumberLine> {
+  claim if succeeds { are_numbers_in(file, result) }
+  claim if fails :not_numbers(named_source, named) {
+    named_source == source and did_refuse_to_list(file, named)
+  }
+
   all = read_entries(file, source)
   entries.numbers_of(all) catch e { fail Failure.not_numbers(source, e.line_numbers) }
 }
@@ -159,6 +164,10 @@ fn complete(file: cli.FileOrDash) -> u8 {
 }
 
 fn complete_clear_of(file: cli.FileOrDash, issued_file: cli.FileOrDash) -> u8 {
+  claim if succeeds { did_complete_clear_of(file, issued_file, result) }
+  claim if fails :not_numbers(:issued_option, named) { did_refuse_to_list(issued_file, named) }
+  claim report_held_back.calls.size == Int(succeeds)
+
   issued = read_numbers(issued_file, :issued_option)
   bodies = read_numbers(file, :operand) catch :not_numbers(source, line_numbers) {
     // As it does without --issued, it names only the first.
@@ -169,7 +178,13 @@ fn complete_clear_of(file: cli.FileOrDash, issued_file: cli.FileOrDash) -> u8 {
   print(issuing.listing_of(decisions))
   messages = issuing.messages_of(decisions)
   report_held_back(messages)
-  if messages.is_empty() { 0 } else { 1 }
+  exit_code: u8 = if messages.is_empty() { 0 } else { 1 }
+  prove are_numbers_in(issued_file, issued)
+  prove are_numbers_in(file, bodies)
+  prove io.printed() == listing(issuing.cleared(decisions))
+  prove exit_code == Int(decisions.any(decision => decision.clash is not none))
+  prove were_reported(decisions, exit_code)
+  exit_code
 }
 
 fn count_mistakes(options: MistakesOptions) -> u8 {
@@ -180,20 +195,36 @@ fn count_mistakes(options: MistakesOptions) -> u8 {
 }
 
 fn list_slips(file: cli.FileOrDash, list_file: cli.File?) -> u8 {
+  claim if succeeds { did_list_slips(file, list_file, result) }
+  claim if fails :not_numbers(source, named) {
+    source is :operand and did_refuse_to_list(file, named)
+  }
+
+  claim if Legacy.clean returned none { fails :not_numbers(_, _) }
+  claim Legacy.accepts never called
+
   issued = read_numbers(file, :operand)
-  findings = slips.find_all(issued, read_exceptions(list_file))
+  list = read_exceptions(list_file)
+  findings = slips.find_all(issued, list)
   print(slip_report.text_of(findings))
-  if findings.any(finding => finding.is_harmful()) { 1 } else { 0 }
+  exit_code: u8 = if findings.any(finding => finding.is_harmful()) { 1 } else { 0 }
+  prove are_numbers_in(file, issued)
+  prove is_list_in(list_file, list)
+  prove slips.are_findings_of(findings, issued, list)
+  prove were_printed(findings, exit_code)
+  exit_code
 }
 
 fn run(command: Command) -> u8 {
   claim if succeeds { was_carried_out(command, result) }
   claim if fails { had_cause_to_fail(command) }
-  claim if command is :exceptions(file) and fails :not_numbers(source, named) {
+  claim if command is :exceptions(file) | :slips(file, _) and fails :not_numbers(source, named) {
     source is :operand and did_refuse_to_list(file, named)
   }
 
-  claim if command is :exceptions(_) and Legacy.clean returned none { fails :not_numbers(_, _) }
+  claim if command is :exceptions(_) | :slips(_, _) and Legacy.clean returned none {
+    fails :not_numbers(_, _)
+  }
 
   match command {
     :compare(issued) => compare(issued)
@@ -215,6 +246,12 @@ fn report_error(exit_code: u8, message: Str) -> u8 {
 
 // This doesn't use report_error, which would cut a long number short.
 fn report_held_back(messages: [Text]) {
+  // Each message is written once, in order, and there's no other.
+  claim io.print_error.calls.size == messages.size
+  claim before io.print_error(text) {
+    messages.get(io.print_error.calls.size) is some(next) and text == "changeover: {next}"
+  }
+
   for message in messages { io.print_error("changeover: {message}") }
 }
 

@@ -10,6 +10,13 @@ spec fn were_read_from(file: cli.FileOrDash, all: [Entry]) -> Bool {
   }
 }
 
+// Every entry of the file is a number, and these are those numbers.
+spec fn are_numbers_in(file: cli.FileOrDash, lines: [NumberLine]) -> Bool {
+  any all: List<Entry> {
+    were_read_from(file, all) and entries.are_numbers_of(lines, all)
+  }
+}
+
 // With no file, there are no exceptions.
 spec fn is_list_in(file: cli.File?, list: Exceptions) -> Bool {
   if file is some(named) {
@@ -89,6 +96,49 @@ spec fn did_complete(file: cli.FileOrDash) -> Bool {
   }
 }
 
+// Each body is either printed or named, and the exit code says whether any is named.
+spec fn were_reported(decisions: [Decision], exit_code: u8) -> Bool {
+  io.printed() == listing(issuing.cleared(decisions))
+    and (any report_held_back(messages) returned _ {
+      issuing.are_messages_for(messages, decisions)
+    })
+    and exit_code == Int(decisions.any(decision => decision.clash is not none))
+}
+
+spec fn did_complete_clear_of(
+  file: cli.FileOrDash,
+  issued_file: cli.FileOrDash,
+  exit_code: u8,
+) -> Bool {
+  any issued: List<NumberLine> {
+    are_numbers_in(issued_file, issued) and any bodies: List<NumberLine> {
+      are_numbers_in(file, bodies) and any decisions: List<Decision> {
+        issuing.are_decisions_on(decisions, bodies, issued)
+          and issuing.are_all_clear(issuing.cleared(decisions), issued)
+          and were_reported(decisions, exit_code)
+      }
+    }
+  }
+}
+
+// The exit code says whether a number is refused or a slip reaches a line.
+spec fn were_printed(findings: [Finding], exit_code: u8) -> Bool {
+  io.printed() == slip_report.wording_of(findings)
+    and exit_code == Int(findings.any(finding => {
+      not finding.is_accepted or finding.undetected.any(slip => slip.reached_line is not none)
+    }))
+}
+
+spec fn did_list_slips(file: cli.FileOrDash, list_file: cli.File?, exit_code: u8) -> Bool {
+  any issued: List<NumberLine> {
+    are_numbers_in(file, issued) and any list: Exceptions {
+      is_list_in(list_file, list) and any findings: List<Finding> {
+        slips.are_findings_of(findings, issued, list) and were_printed(findings, exit_code)
+      }
+    }
+  }
+}
+
 spec fn did_count_mistakes(options: MistakesOptions) -> Bool {
   any tallies: List<Tally> {
     tallies.map(tally => tally.kind) == [Kind.substitution, :swap]
@@ -102,13 +152,13 @@ spec fn was_carried_out(command: Command, exit_code: u8) -> Bool {
     :compare(file) => did_compare(file, exit_code)
     :check(file, options) => did_check(file, options.exceptions, exit_code)
     :exceptions(file) => did_list_exceptions(file) and exit_code == 0
-    :complete(options) => if options.issued is not none {
-      exit_code <= 1
+    :complete(options) => if options.issued is some(issued) {
+      did_complete_clear_of(options.bodies, issued, exit_code)
     } else {
       did_complete(options.bodies) and exit_code == 0
     }
     :mistakes(options) => did_count_mistakes(options) and exit_code == 0
-    :slips(_, _) => exit_code <= 1
+    :slips(file, options) => did_list_slips(file, options.exceptions, exit_code)
   }
 }
 
