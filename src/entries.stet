@@ -221,6 +221,7 @@ pub fn accepted_by_old_module(issued: [Entry]) -> List<Number> {
 
   var accepted = List<Number>()
   for at, line in numbers_of(issued) {
+    // No entry so far has been passed over.
     invariant every done in issued[..at] {
       was_refused(done) or any number in accepted { was_accepted_as(done, number) }
     }

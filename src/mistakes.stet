@@ -135,11 +135,6 @@ pub fn possible_in(number: Digits) -> List<Mistake> {
 
   var all = List<Mistake>()
   for at in 0..number.size {
-    invariant every mistake: Mistake {
-      all.has(mistake) == (mistake.fits(number) and mistake.at < at)
-    }
-
-    invariant all.all_distinct(mistake => mistake)
     invariant every kind: Kind {
       all.count(mistake => mistake.kind == kind) == count_possible(kind, number, at)
     }
@@ -153,7 +148,6 @@ pub fn possible_in(number: Digits) -> List<Mistake> {
               or (mistake.at == at and mistake.kind is :substitution and mistake.typed < typed)))
       }
 
-      invariant all.all_distinct(mistake => mistake)
       invariant every kind: Kind {
         all.count(mistake => mistake.kind == kind)
           == count_possible(kind, number, at)

@@ -119,6 +119,7 @@ fn undetected_in(meant: Number, list: Exceptions, first_lines: FirstLines) -> Li
     verdict = list.verdict(typed)
     if verdict is :refused { continue }
 
+    // No earlier mistake led to this number, so it isn't listed twice.
     prove every done in possible[..at] { not differ_by(done, meant.digits, typed.digits) }
     undetected.push(Slip {
       kind: mistake.kind,

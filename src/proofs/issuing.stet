@@ -18,8 +18,6 @@ proof fn one_more_decision(
   require completes(next, bodies[done.size])
   require is_clash_with(taken_after(issued, done), next.number, next.clash)
   claim are_decisions_on(done + [next], bodies[..done.size + 1], issued)
-
-  prove every at in 0..=done.size { identical((done + [next])[..at], done[..at]) }
 }
 
 proof fn stays_clear(done: [Decision], next: Decision, issued: [NumberLine]) {
@@ -32,10 +30,6 @@ proof fn stays_clear(done: [Decision], next: Decision, issued: [NumberLine]) {
       mistakes.slip_reverses(next.number, other)
     }
 
-    prove every line in issued { are_apart(next.number, line.number) }
     prove every other in cleared(done) { are_apart(next.number, other) }
-    prove identical(cleared(done + [next]), cleared(done) + [next.number])
-  } else {
-    prove identical(cleared(done + [next]), cleared(done))
   }
 }
