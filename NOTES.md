@@ -42,4 +42,5 @@ None.
 - For `complete --issued`, every number in ISSUED is taken, even a refused one, and so is each one printed earlier in the run. One that's held back isn't.
 - "Is taken" wins over "is one slip from", which names the smallest such number.
 - ISSUED is read first, as `exceptions` reads it, but its messages say `issued line 4`. A bad line in BODIES is reported alone, without the bodies that were held back before it.
+- If its output can't be written, `complete --issued` says only that, and doesn't name the bodies that it held back.
 - `complete` refuses `-` for both of its files, and a second `--issued`.

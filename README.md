@@ -1,6 +1,6 @@
 # Check Digit Changeover
 
-`changeover` replaces an old C module's hand-coded check digit routines with small tables. It compares their answers, lists the issued numbers that pass only because of the old module's bug, and counts the typing mistakes that each scheme catches.
+`changeover` replaces an old C module's hand-coded check digit routines with small tables. It compares their answers, lists the issued numbers that pass only because of the old module's bug, and counts the typing mistakes that each scheme catches. It also shows which slips get through on your own numbers, and keeps new numbers clear of them.
 
 The bug is that the old module drops leading zeros before it calculates. That's harmless in `luhn` and `mod11`, but gives wrong check digits in `weighted731` and `verhoeff`. The module's input cleaning is still used: it skips spaces, tabs, `-`, `.` and `/`, and reads `O` and `o` as 0, and `I` and `l` as 1.
 
@@ -34,6 +34,8 @@ A line that isn't a number may hide one that's in use. So `exceptions` prints no
     changeover: line 1: it isn't a number
     changeover: line 3: it isn't a number
 
+**Warning:** a second column of digits stays part of the number, since nothing tells it from a number written in groups. `weighted731 0123 2020-01-05` is read as 012320200105, so 0123 gets no exception. Remove any such column first. `slips`, below, names each issued number that would be refused, so run it with your list. It can't name a joined number that happens to be accepted, as about one in ten is.
+
 `mistakes` counts over all valid numbers of one length, including the check digit. Each undetected mistake comes with a number that was meant and the one that was typed, both of which are accepted.
 
     $ tmp/main mistakes luhn 3
@@ -46,13 +48,35 @@ A line that isn't a number may hide one that's in use. So `exceptions` prints no
 
 **Warning:** `mistakes` counts from the tables alone, and each exception lets through slips that it doesn't count. With `weighted731 0123` listed, `check` accepts both it and `0125`, though `mistakes` says that the scheme catches every substitution.
 
-The exit code is 1 if `compare` found a difference or `check` refused a number, 2 for a bad argument or file, and 3 if the output couldn't be written. A million numbers take a few seconds, and so do the mistakes for a length of 1,000.
+`slips` shows that on your own numbers. A slip is one substitution or neighbor swap. It makes every slip in each issued number, and lists those that `check` would accept with the same list. It names each number that `check` would refuse, and counts a repeated one once.
+
+    $ printf 'weighted731 0123\nweighted731 0125\nluhn 19\n' | tmp/main slips - -e tmp/list.json
+    line 1: weighted731 0123 -> 0103: reaches nobody, through an exception
+    line 1: weighted731 0123 -> 0125: reaches line 2, through an exception
+    line 1: weighted731 0123 -> 0723: reaches nobody, through an exception
+    line 1: weighted731 0123 -> 4123: reaches nobody, through an exception
+    line 2: weighted731 0125 -> 0123: reaches line 1, through an exception
+    line 3: luhn 19: refused
+    weighted731: 2 numbers
+      substitutions: 72 possible, 5 undetected, 5 through an exception, 2 to another customer
+      neighbor swaps: 6 possible, 0 undetected, 0 through an exception, 0 to another customer
+
+With `--issued`, `complete` holds back a body whose number is taken, or is one slip from one that's taken, and names it on standard error. Every number in that file is taken, and so is each one that this run has printed. Add the printed numbers to the file before the next run.
+
+    $ printf 'weighted731 012\nweighted731 013\n' | tmp/main complete - --issued tmp/issued
+    weighted731 0136
+    changeover: line 1: weighted731 0125 is one slip from 0123
+
+The exit code is 1 if `compare` found a difference, `check` or `slips` refused a number, a slip reaches another customer or `complete` held a body back. It's 2 for a bad argument or file, and 3 if the output couldn't be written.
+
+A million numbers take a few seconds, and so do the mistakes for a length of 1,000. `slips` and `complete --issued` take about 3 seconds on 200,000 numbers of 8 digits. Their time grows with the square of a number's length, so one of 10,000 digits takes about as long.
 
 ## Where things are
 - legacy/ is the old module. src/legacy.stet and src/legacy.c call it, in a sandbox.
 - src/schemes.stet declares the tables, and src/tables.stet is the one routine that reads them.
 - src/exceptions.stet makes and applies the list, and src/counting.stet counts mistakes.
-- src/promises.stet says what each command promises, and src/brute_force.stet what a count of mistakes means. The lemmas behind the counts are in src/proofs/.
+- src/slips.stet tries the slips in issued numbers, and src/issuing.stet decides which new numbers to hold back.
+- src/promises.stet says what each command promises, and src/brute_force.stet what a count of mistakes means. The lemmas are in src/proofs/.
 - NOTES.md has the rules, and what was decided where the spec is silent.
 
 ## What's proved
@@ -60,14 +84,18 @@ Here "valid" means that the scheme's table accepts the number. Unless it's about
 - **No line is lost.** Each line that isn't blank is read once and in order, with its own scheme, text and line number. A file that can be read is refused exactly when such a line isn't a scheme and then text with no zero byte or line break.
 - **No issued number is locked out.** `exceptions` prints a list only if the cleaning read every line that isn't blank as a number, and it asks the old module about each one. Each number that it accepts is valid or is on the printed list.
 - **The list has nothing else on it,** and reading the printed JSON gives the same list.
-- **If `exceptions` gives up at lines that aren't numbers, it names all of them and no others,** once each and in order. It prints nothing on standard output, and exits with 2. That those messages reach standard error, with nothing else, is only tested.
+- **If `exceptions` or `slips` gives up at lines that aren't numbers, it names all of them and no others,** once each and in order. It prints nothing on standard output, and exits with 2. That those messages reach standard error, with nothing else, is only tested.
 - **An exception covers only that exact number:** the same scheme and the same digits, leading zeros included.
 - **`check` prints the right verdict for each line,** word for word, by the table and by the list in the file that `--exceptions` names. It exits with 1 exactly when one is a refusal, and never asks the old module's schemes.
 - **`compare` prints a line for each difference and no other.** Each total is the number of lines with that outcome, and the totals add up to the numbers read. It exits with 1 exactly when there's a difference.
 - **The counts that `mistakes` prints are exact,** for every scheme and length: they're what trying every number would give. A substitution or swap that turns any valid number into another has one line, and no other mistake has one.
 - **Each of those lines shows its mistake.** Its two numbers are valid, have the length that was asked for, and differ by just the digits that the line names, at the place that it names. The search for them always finds such a pair.
-- `complete` prints each cleaned body with one more digit, and that number is valid.
-- A command gives up only if reading or printing fails, a line or the list is refused, or `exceptions` or `complete` is given something that isn't a number.
+- **`slips` prints a slip exactly when `check` would accept both numbers,** by the table and the list that's named. Each is printed once, word for word, under its number's first line and smallest first, and each refused number is named. It exits with 1 exactly when a number is refused or a slip reaches a line, and never asks the old module's schemes.
+- **Its totals are exact.** They count the printed slips, and "possible" is nine for each digit and one for each two different neighbors.
+- Without `--issued`, `complete` prints each cleaned body with one more digit, and that number is valid.
+- **No number that `complete --issued` prints equals, or is one slip from, an issued number or another that it prints.**
+- **It prints each body's valid number or names it, never both,** in order. It holds one back only if that number is taken or one slip from one that is, and the message gives the true reason and the smallest such number. It exits with 1 exactly when it holds one back. That those messages reach standard error, with nothing else, is only tested.
+- A command gives up only if reading or printing fails, a line or the list is refused, or `exceptions`, `slips` or `complete` is given something that isn't a number.
 
 ### Where the proofs stop
 - They take the old module's answers as they come, and say nothing about the C code. Its schemes aren't asked about text that its cleaning refuses.
@@ -85,6 +113,8 @@ Here "valid" means that the scheme's table accepts the number. Unless it's about
 - Which characters count as line breaks.
 - The words for `compare`'s outcomes, and whether it blames a difference on the bug.
 - That the exception list is in the order of the file.
+- Which file's fault is reported when two have one, and which lines `complete` names when it gives up.
+- That the schemes' totals in `slips` come in the order luhn, mod11, weighted731, verhoeff.
 - Parsing the command line, what's written to standard error, and the exit code of a run that gives up for any other reason.
 
-The counts are tested as well as proved, in case the claim is wrong: against trying every number of up to 5 digits, against `mod11`'s formula at lengths up to 30, and against the schemes' known properties at lengths up to 40.
+The counts are tested as well as proved, in case the claim is wrong: against trying every number of up to 5 digits, against `mod11`'s formula at lengths up to 30, and against the schemes' known properties at lengths up to 40. So are `slips` and `complete --issued`, against slow models on short numbers, and against counts that were worked out separately for 200,000.
