@@ -257,7 +257,8 @@ fn report_not_numbers(source: Source, line_numbers: [Int]) -> u8 {
   claim report_error.calls.size == line_numbers.size
   claim before report_error(_, message) {
     line_numbers.get(report_error.calls.size) is some(next)
-      and message == "{source.line} {next}: it isn't a number"
+      and message
+        == (if source is :operand { "" } else { "issued " }) + "line {next}: it isn't a number"
   }
 
   for line_number in line_numbers {
