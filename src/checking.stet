@@ -1,7 +1,8 @@
 // What replaces the old module's cd_validate: its cleaning, then a table, then the exception list.
 import ./entries { Cleaned, Entry, were_cleaned_to }
-import ./exceptions { Exceptions }
+import ./exceptions { Exceptions, Verdict }
 import ./legacy { Legacy }
+import ./padding { Width }
 import ./schemes { is_valid }
 
 pub data Checked { report: Text, has_refusals: Bool }
@@ -40,7 +41,7 @@ pub spec fn is_check_of(
 }
 
 // The report has a line for each entry.
-pub fn check_all(entries: [Entry], list: Exceptions) -> Checked {
+pub fn check_all(entries: [Entry], list: Exceptions, width: Width?) -> Checked {
   claim is_check_of(entries, list, result.report, result.has_refusals)
 
   // The hand-coded schemes have no say, so their bug can't let a number in.
@@ -63,9 +64,17 @@ pub fn check_all(entries: [Entry], list: Exceptions) -> Checked {
     cleaned = entry.number()
     spec all = all + [Cleaned { entry, number: cleaned }]
     if cleaned is some(number) {
-      verdict = list.verdict(number)
-      report.add("line {entry.line_number}: {number}: {verdict.description}\n")
-      if verdict is :refused { has_refusals = true }
+      if padding.padded(number, width) is some(padded) {
+        // An exception covers only its own number, and not the shorter ones that pad to it.
+        verdict: Verdict = if is_valid(padded) { :valid } else { :refused }
+        report.add("line {entry.line_number}: {padded} (from {number.digits})")
+        report.add(": {verdict.description}\n")
+        if verdict is :refused { has_refusals = true }
+      } else {
+        verdict = list.verdict(number)
+        report.add("line {entry.line_number}: {number}: {verdict.description}\n")
+        if verdict is :refused { has_refusals = true }
+      }
     } else {
       report.add("line {entry.line_number}: refused, since it isn't a number\n")
       has_refusals = true

@@ -11,6 +11,7 @@ import ./issuing { Decision }
 import ./legacy { Legacy }
 import ./mistakes { Kind }
 import ./numbers { Number, Scheme }
+import ./padding { Width }
 import ./schemes
 import ./slip_report
 import ./slips { Finding }
@@ -26,10 +27,11 @@ type Command =
   | check(numbers: cli.FileOrDash, CheckOptions)  // accept or refuse each number
   | complete(CompleteOptions)                     // add a check digit to each new number
   | mistakes(MistakesOptions)                     // count the typing mistakes that a scheme misses
-  | slips(issued: cli.FileOrDash, CheckOptions)   // list the slips in issued numbers that pass
+  | slips(issued: cli.FileOrDash, SlipsOptions)   // list the slips in issued numbers that pass
 
 data CheckOptions {
   exceptions: cli.File?,  // a list from the exceptions command
+  width: Width?,          // put zeros in front of each number that has fewer than N digits
 }
 
 data CompleteOptions {
@@ -44,10 +46,15 @@ data MistakesOptions {
   length: Length,  // how many digits a number has, with its check digit
 }
 
+data SlipsOptions {
+  exceptions: cli.File?,  // a list from the exceptions command
+}
+
 Command is cli.Cli
-CheckOptions is cli.Cli { exceptions as "-e --exceptions LIST" }
+CheckOptions is cli.Cli { exceptions as "-e --exceptions LIST", width as "--width N" }
 CompleteOptions is cli.Cli { bodies as "BODIES", issued as "--issued ISSUED" }
 MistakesOptions is cli.Cli { scheme as "SCHEME", length as "LENGTH" }
+SlipsOptions is cli.Cli { exceptions as "-e --exceptions LIST" }
 
 // Which of a command's files a line is in, and what a message calls it.
 table Source    | line: Str {
@@ -134,12 +141,12 @@ fn list_exceptions(file: cli.FileOrDash) -> u8 {
   0
 }
 
-fn check(file: cli.FileOrDash, list_file: cli.File?) -> u8 {
+fn check(file: cli.FileOrDash, list_file: cli.File?, width: Width?) -> u8 {
   claim if succeeds { did_check(file, list_file, result) }
   claim Legacy.accepts never called
 
   numbers = read_entries(file)
-  outcome = checking.check_all(numbers, read_exceptions(list_file))
+  outcome = checking.check_all(numbers, read_exceptions(list_file), width)
   print(outcome.report)
   if outcome.has_refusals { 1 } else { 0 }
 }
@@ -226,7 +233,7 @@ fn run(command: Command) -> u8 {
   match command {
     :compare(issued) => compare(issued)
     :exceptions(issued) => list_exceptions(issued)
-    :check(numbers, options) => check(numbers, options.exceptions)
+    :check(numbers, options) => check(numbers, options.exceptions, options.width)
     :complete(options) => if options.issued is some(issued) {
       complete_clear_of(options.bodies, issued)
     } else {

@@ -727,3 +727,107 @@ test "complete fills a crowded range with numbers that no slip connects" with sc
     expect found.exit_code == 0 and found.stdout.contains("reaches nobody")
   })
 }
+
+test "check --width pads a short number, and shows the one that came in" with scenarios {
+  with_tool(() => {
+    input = "weighted731 125\nweighted731 127\nweighted731 0125\n"
+    expect run_command("check - --width 4", input: input) == CommandResult {
+      exit_code: 1,
+      stdout: lines([
+        "line 1: weighted731 0125 (from 125): accepted",
+        "line 2: weighted731 0127 (from 127): refused",
+        "line 3: weighted731 0125: accepted",
+      ]),
+    }
+
+    expect run_command("check -", input: "weighted731 125\nluhn 18\n") == CommandResult {
+      exit_code: 1,
+      stdout: lines(["line 1: weighted731 125: refused", "line 2: luhn 18: accepted"]),
+    }
+  })
+}
+
+test "check --width counts the digits after cleaning, in every scheme" with scenarios {
+  with_tool(() => {
+    input = "verhoeff 42172\nverhoeff O0-42.172\n\nverhoeff 00042172\nluhn l8\nmod11 19\n"
+    expect run_command("check - --width 8", input: input) == CommandResult {
+      stdout: lines([
+        "line 1: verhoeff 00042172 (from 42172): accepted",
+        "line 2: verhoeff 00042172 (from 0042172): accepted",
+        "line 4: verhoeff 00042172: accepted",
+        "line 5: luhn 00000018 (from 18): accepted",
+        "line 6: mod11 00000019 (from 19): accepted",
+      ]),
+    }
+  })
+}
+
+test "check --width works with a list, and never cuts a number short" with scenarios {
+  with_tool(() => {
+    input = "weighted731 0123\nweighted731 125\nweighted731 00123\nluhn 7992-7398-713\n"
+    expect run_command("check - -e list --width 4", input: input) == CommandResult {
+      exit_code: 1,
+      stdout: lines([
+        "line 1: weighted731 0123: accepted by exception",
+        "line 2: weighted731 0125 (from 125): accepted",
+        "line 3: weighted731 00123: refused",
+        "line 4: luhn 79927398713: accepted",
+      ]),
+    }
+  })
+}
+
+test "check --width pads a lone digit, but nothing that isn't a number" with scenarios {
+  with_tool(() => {
+    input = "luhn\nluhn --\nluhn 18,Smith\nluhn 7\nweighted731 0\n"
+    expect run_command("check - --width 3", input: input) == CommandResult {
+      exit_code: 1,
+      stdout: lines([
+        "line 1: refused, since it isn't a number",
+        "line 2: refused, since it isn't a number",
+        "line 3: refused, since it isn't a number",
+        "line 4: luhn 007 (from 7): refused",
+        "line 5: weighted731 000 (from 0): accepted",
+      ]),
+    }
+  })
+}
+
+test "an exception doesn't cover a shorter number that pads to it" with scenarios {
+  with_tool(() => {
+    scenarios.write_file("made", run_command("exceptions -", input: "weighted731 00123").stdout)
+    input = "weighted731 00123\nweighted731 0123\n"
+    expect run_command("check - -e made --width 5", input: input) == CommandResult {
+      exit_code: 1,
+      stdout: lines([
+        "line 1: weighted731 00123: accepted by exception",
+        "line 2: weighted731 00123 (from 0123): refused",
+      ]),
+    }
+  })
+}
+
+test "a width is from 2 to 100" with scenarios {
+  with_tool(() => {
+    expect run_command("check - --width 2", input: "luhn 0")
+      == CommandResult { stdout: "line 1: luhn 00 (from 0): accepted\n" }
+    expect run_command("check - --width 100", input: "luhn 18")
+      == CommandResult { stdout: "line 1: luhn {"0".repeat(98)}18 (from 18): accepted\n" }
+  })
+}
+
+test "any other width is refused, and so is a second one" with scenarios {
+  value = each("1", "101", "0", "-4", "4.0", "four", "", "18446744073709551620", "4 --width 4")
+  with_tool(() => {
+    result = run_command("check - --width {value}", input: "luhn 18\n")
+    expect result.exit_code == 2 and result.stdout == "" and result.stderr.contains("--width")
+  })
+}
+
+test "no other command takes a width" with scenarios {
+  command = each("compare -", "exceptions -", "complete -", "mistakes luhn 3", "slips -")
+  with_tool(() => {
+    expect run_command("{command} --width 4", input: "luhn 18\n")
+      == failure("unknown option --width (see --help)")
+  })
+}
