@@ -64,7 +64,7 @@ pub fn check_all(entries: [Entry], list: Exceptions, width: Width?) -> Checked {
     cleaned = entry.number()
     spec all = all + [Cleaned { entry, number: cleaned }]
     if cleaned is some(number) {
-      if padding.padded(number, width) is some(padded) {
+      if padding.padded(number, width, list) is some(padded) {
         // An exception covers only its own number, and not the shorter ones that pad to it.
         verdict: Verdict = if is_valid(padded) { :valid } else { :refused }
         report.add("line {entry.line_number}: {padded} (from {number.digits})")

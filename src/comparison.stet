@@ -1,8 +1,8 @@
 // Compares the old module's answers with the tables'.
 import ./entries { Entry, was_cleaned_to }
 import ./legacy { Legacy }
-import ./numbers { Digits, Number, digit_at }
-import ./schemes { is_valid, table_of }
+import ./numbers { Number }
+import ./schemes { is_valid, passes_without_leading_zeros }
 
 table Outcome     | differs: Bool | description: Str {
   both_accept     | false         | "accepted by both"
@@ -10,14 +10,6 @@ table Outcome     | differs: Bool | description: Str {
   old_by_bug      | true          | "accepted only by the old module, which drops leading zeros"
   old_unexplained | true          | "accepted only by the old module, for an unknown reason"
   new_only        | true          | "accepted only by the new scheme"
-}
-
-// Whether the bug accounts for this check digit: it's the table's, for the body without its zeros.
-fn passes_without_leading_zeros(number: Number) -> Bool {
-  last = number.digits.size - 1
-  zeros = number.digits[..last].skip(0, "0")
-  shorter = Digits(number.digits[zeros..])
-  table_of(number.scheme).check_digit(shorter, last - zeros) == digit_at(number.digits, last)
 }
 
 fn outcome_of(number: Number, old_accepts: Bool) -> Outcome {

@@ -1,5 +1,5 @@
 import ./legacy { Legacy }
-import ./numbers { Scheme }
+import ./numbers { Digits, Scheme }
 
 test "the bug explains every difference in numbers of up to four digits" {
   scheme = each(Scheme.all)

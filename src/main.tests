@@ -831,3 +831,43 @@ test "no other command takes a width" with scenarios {
       == failure("unknown option --width (see --help)")
   })
 }
+
+test "a short number that may have been issued is checked as it came" with scenarios {
+  with_tool(() => {
+    // The first is valid and the second is listed, but neither is valid with five digits.
+    input = "weighted731 123\nweighted731 0123\n"
+    expect run_command("check - -e list --width 5", input: input) == CommandResult {
+      stdout: lines([
+        "line 1: weighted731 123: accepted",
+        "line 2: weighted731 0123: accepted by exception",
+      ]),
+    }
+
+    // So a listed number still passes once a spreadsheet has dropped its zeros.
+    expect run_command("check - -e list --width 4", input: "weighted731 123")
+      == CommandResult { stdout: "line 1: weighted731 123: accepted\n" }
+  })
+}
+
+test "a short number that the old module refused is padded, even if it's valid" with scenarios {
+  with_tool(() => {
+    expect run_command("check - --width 6", input: "weighted731 0125")
+      == CommandResult { exit_code: 1, stdout: "line 1: weighted731 000125 (from 0125): refused\n" }
+  })
+}
+
+test "no width locks out a number that the old module accepted" with scenarios {
+  var file = List<Number>()
+  for digits in every_number(2) + every_number(3) {
+    for scheme in Scheme.all {
+      if Legacy.accepts(scheme, copy digits.bytes) { file.push(Number { scheme, digits }) }
+    }
+  }
+
+  with_tool(() => {
+    scenarios.write_file("made", run_command("exceptions -", input: file_of(file)).stdout)
+    for width in [2, 3, 4, 5, 6, 100] {
+      expect run_command("check - -e made --width {width}", input: file_of(file)).exit_code == 0
+    }
+  })
+}

@@ -1,5 +1,5 @@
 // The tables that replace the old module's hand-coded routines.
-import ./numbers { Number, Scheme }
+import ./numbers { Digits, Number, Scheme, digit_at }
 import ./tables { State, Table }
 
 // The transitions that keep a running sum.
@@ -91,4 +91,12 @@ pub fn complete(body: Number) -> Number {
   claim result.digits.size == body.digits.size + 1 and result.digits.starts_with(body.digits)
 
   Number { scheme: body.scheme, digits: table_of(body.scheme).complete(body.digits) }
+}
+
+// Whether the bug accounts for this check digit: it's the table's, for the body without its zeros.
+pub fn passes_without_leading_zeros(number: Number) -> Bool {
+  last = number.digits.size - 1
+  zeros = number.digits[..last].skip(0, "0")
+  shorter = Digits(number.digits[zeros..])
+  table_of(number.scheme).check_digit(shorter, last - zeros) == digit_at(number.digits, last)
 }
