@@ -871,3 +871,77 @@ test "no width locks out a number that the old module accepted" with scenarios {
     }
   })
 }
+
+// The slow model of `check --width`. It adds one zero at a time, and asks the real old module which
+// numbers may be in use.
+fn modeled_check(file: [Number], listed: [Number], width: Int) -> CommandResult {
+  var expected = CommandResult {}
+  for at, came in file {
+    var digits: Text = came.digits
+    while digits.size < width { digits = "0{digits}" }
+
+    longer = Number { scheme: came.scheme, digits }
+    may_be_in_use = listed.has(came)
+      or (schemes.is_valid(came) and Legacy.accepts(came.scheme, copy came.digits.bytes))
+    line = if longer != came and schemes.is_valid(longer) {
+      "{longer} (from {came.digits}): accepted"
+    } else if longer != came and not may_be_in_use {
+      "{longer} (from {came.digits}): refused"
+    } else if schemes.is_valid(came) {
+      "{came}: accepted"
+    } else if listed.has(came) {
+      "{came}: accepted by exception"
+    } else {
+      "{came}: refused"
+    }
+
+    expected.stdout.add("line {at + 1}: {line}\n")
+    if line.ends_with("refused") { expected.exit_code = 1 }
+  }
+
+  expected
+}
+
+test "check --width agrees with its model" (drawn: List<Drawn>, on_list: List<Drawn>, width: Width)
+    with scenarios {
+  file = drawn.map(one => one.number())
+  listed = Set.of(on_list.map(one => one.number())).keys()
+  with_tool(() => {
+    scenarios.write_file("drawn", list_of(listed))
+    expect run_command("check - -e drawn --width {width}", input: file_of(file))
+      == modeled_check(file, listed, width)
+  })
+}
+
+test "check --width agrees with its model on every short number, after a changeover"
+    with scenarios {
+  scheme = each(Scheme.all)
+  file =
+    (every_number(1) + every_number(2) + every_number(3)).map(digits => Number { scheme, digits })
+  with_tool(() => {
+    made = run_command("exceptions -", input: file_of(file)).stdout
+    scenarios.write_file("made", made)
+    for width in 2..=6 {
+      expect run_command("check - -e made --width {width}", input: file_of(file))
+        == modeled_check(file, Exceptions.from_json(made).exceptions.keys(), width)
+    }
+  })
+}
+
+test "what complete prints is accepted, however many of its zeros are dropped" (drawn: Drawn)
+    with scenarios {
+  with_tool(() => {
+    for zeros in [1, 2, 3, 97] {
+      body = "{drawn.scheme.name} {"0".repeat(zeros)}{drawn.body().digits}"
+      digits =
+        run_command("complete -", input: body).stdout.trim().cut(' ').1 else panic("no number")
+      var input = ""
+      for dropped in 0..=min(digits.skip(0, "0"), digits.size - 1) {
+        input.add("{drawn.scheme.name} {digits[dropped..]}\n")
+      }
+
+      checked = run_command("check - --width {digits.size}", input: input)
+      expect checked.exit_code == 0 and checked.stdout.count(digits) == input.count("\n")
+    }
+  })
+}

@@ -36,3 +36,16 @@ seq 1 1000000 | sed "s/.*/changeover: line &: it isn't a number/" | cmp - named
 awk '/->/ { print "mod11", $(NF - 2); print "mod11", $NF }' mistakes > pairs
 test -s pairs
 "$PROGRAM" check pairs > /dev/null
+
+# With their zeros dropped, all the numbers that `complete` printed still pass, at the widest width.
+seq -f 'verhoeff %099g' 0 99999 | "$PROGRAM" complete - > wide
+sed -E 's/ 0+([0-9])/ \1/' wide > dropped
+"$PROGRAM" check dropped --width 100 > padded
+cut -d' ' -f3,4 padded | cmp - wide
+
+# Nor does a width lock out any issued number that the old module accepted.
+grep 'accepted$' checked | cut -d: -f2 | sort > valid
+grep '^line.*only by the new scheme$' compared | cut -d: -f2 | sort > new_only
+comm -23 valid new_only | cat - old_only > in_use
+"$PROGRAM" check in_use --exceptions list --width 7 > still_working
+same "numbers in use" "$(grep -c ': accepted' still_working)" 100000
