@@ -142,7 +142,7 @@ fn list_exceptions(file: cli.FileOrDash) -> u8 {
 }
 
 fn check(file: cli.FileOrDash, list_file: cli.File?, width: Width?) -> u8 {
-  claim if succeeds { did_check(file, list_file, result) }
+  claim if succeeds { did_check(file, list_file, width, result) }
   claim Legacy.accepts never called
 
   numbers = read_entries(file)

@@ -65,10 +65,16 @@ spec fn did_refuse_to_list(file: cli.FileOrDash, line_numbers: [Int]) -> Bool {
   }
 }
 
-spec fn did_check(file: cli.FileOrDash, list_file: cli.File?, exit_code: u8) -> Bool {
+spec fn did_check(
+  file: cli.FileOrDash,
+  list_file: cli.File?,
+  width: Width?,
+  exit_code: u8,
+) -> Bool {
   exit_code <= 1 and io.printed() is some(printed) and any numbers: List<Entry> {
     were_read_from(file, numbers) and any list: Exceptions {
-      is_list_in(list_file, list) and checking.is_check_of(numbers, list, printed, exit_code == 1)
+      is_list_in(list_file, list)
+        and checking.is_check_of(numbers, list, width, printed, exit_code == 1)
     }
   }
 }
@@ -150,7 +156,7 @@ spec fn did_count_mistakes(options: MistakesOptions) -> Bool {
 spec fn was_carried_out(command: Command, exit_code: u8) -> Bool {
   match command {
     :compare(file) => did_compare(file, exit_code)
-    :check(file, options) => did_check(file, options.exceptions, exit_code)
+    :check(file, options) => did_check(file, options.exceptions, options.width, exit_code)
     :exceptions(file) => did_list_exceptions(file) and exit_code == 0
     :complete(options) => if options.issued is some(issued) {
       did_complete_clear_of(options.bodies, issued, exit_code)
