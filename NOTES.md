@@ -3,7 +3,7 @@
 ## Open questions about the spec
 `check --width`, as its ticket words it, would break rules 1 and 2 below, so those rules win where they clash.
 - **May `--width` refuse an issued number that's shorter than N?** For now, no (rule 1). With `--width 4`, `weighted731 123` is accepted as it came, though `0123` isn't valid, since 123 may be in use. The cost is that a mistyped short number has two chances to pass. If no issued number is shorter than N, that can go.
-- **May padding lead to an exception?** For now, no (rule 2). With `weighted731 00123` listed and `--width 5`, `0123` is refused. A listed number that has lost all its zeros still passes as it came, unless a lone 0 is all that's left.
+- **May padding lead to an exception?** For now, no (rule 2). With `weighted731 00123` listed and `--width 5`, `0123` is refused. A number that `exceptions` listed still passes once it has lost all its zeros, unless a lone 0 is all that's left.
 
 ## Rules that must always hold
 1. If my issued number worked with the old module, it still works: the new scheme accepts it, or it's on the exception list.
@@ -25,7 +25,7 @@
 - The old module has four schemes: Luhn, modulus 11, weights 7-3-1 and Verhoeff.
 - Its bug is that it drops leading zeros before it calculates. That changes nothing in Luhn or modulus 11, but gives other check digits in 7-3-1 and Verhoeff.
 - "That exact number" is its scheme and its digits after cleaning, leading zeros included. So an exception for `0123` also covers `01-23`, but not `00123`.
-- A number needs at least one digit before its check digit. There's no longest number.
+- A number needs at least one digit before its check digit, which may be a zero that `--width` added. There's no longest number.
 - `mod11` has weights 2 to 7 from the right, and writes a check value of 10 as 0, as the old module did. So it misses some substitutions.
 - A line ends with LF or CR LF, and a byte order mark at the start of a file is dropped. Input is read to its end before any line is judged.
 - Blank lines are skipped. A line with an unknown scheme, a zero byte or any other line break (a lone CR, VT, FF, NEL, U+2028 or U+2029) stops every command that reads it, `check` included, before anything is printed. Skipping it could leave an issued number off the list. The first such line is reported alone, without any lines that aren't numbers.

@@ -28,6 +28,18 @@ Make the exception list once, as JSON, and check numbers with it from then on. `
 
 **Warning:** `check` trusts its list. A number that's added to it by hand is accepted, even one that the old module refused.
 
+A spreadsheet drops leading zeros, and `check --width N` puts them back. N is how many digits your numbers have, with the check digit, from 2 to 100. A shorter number gets zeros in front, and a longer one is never cut short.
+
+    $ printf 'weighted731 125\nweighted731 127\nweighted731 0125\nweighted731 123\n' | tmp/main check - --width 4
+    line 1: weighted731 0125 (from 125): accepted
+    line 2: weighted731 0127 (from 127): refused
+    line 3: weighted731 0125: accepted
+    line 4: weighted731 123: accepted
+
+Line 4 isn't padded, because 0123 isn't valid and 123 may be an issued number. Where the padded number isn't valid, one that's listed, or that both the old module and its table accept, is checked as it came. A padded number is never accepted by exception, since an exception covers only its exact number.
+
+**Warning:** so with `--width`, a mistyped short number has two chances to pass in `weighted731` and `verhoeff`, padded and as it came. `mistakes` and `slips` don't count that.
+
 A line that isn't a number may hide one that's in use. So `exceptions` prints no list until you've mended every such line, and names them all on standard error.
 
     $ printf 'weighted731 0123,Smith\nluhn 18\nluhn\n' | tmp/main exceptions -
@@ -75,6 +87,7 @@ A million numbers take a few seconds, and so do the mistakes for a length of 1,0
 - legacy/ is the old module. src/legacy.stet and src/legacy.c call it, in a sandbox.
 - src/schemes.stet declares the tables, and src/tables.stet is the one routine that reads them.
 - src/exceptions.stet makes and applies the list, and src/counting.stet counts mistakes.
+- src/checking.stet gives `check`'s verdicts, and src/padding.stet decides which numbers to pad.
 - src/slips.stet tries the slips in issued numbers, and src/issuing.stet decides which new numbers to hold back.
 - src/promises.stet says what each command promises, and src/brute_force.stet what a count of mistakes means. The lemmas are in src/proofs/.
 - NOTES.md has the rules, and what was decided where the spec is silent.
@@ -85,12 +98,15 @@ Here "valid" means that the scheme's table accepts the number. Unless it's about
 - **No issued number is locked out.** `exceptions` prints a list only if the cleaning read every line that isn't blank as a number, and it asks the old module about each one. Each number that it accepts is valid or is on the printed list.
 - **The list has nothing else on it,** and reading the printed JSON gives the same list.
 - **If `exceptions` or `slips` gives up at lines that aren't numbers, it names all of them and no others,** once each and in order. It prints nothing on standard output, and exits with 2. That those messages reach standard error, with nothing else, is only tested.
-- **An exception covers only that exact number:** the same scheme and the same digits, leading zeros included.
-- **`check` prints the right verdict for each line,** word for word, by the table and by the list in the file that `--exceptions` names. It exits with 1 exactly when one is a refusal, and never asks the old module's schemes.
+- **An exception covers only that exact number:** the same scheme and the same digits, leading zeros included. With `--width`, that's the number that came in.
+- **`check` prints the right verdict for each line,** word for word, by the table, the width and the list in the file that `--exceptions` names. It exits with 1 exactly when one is a refusal, and never asks the old module's schemes.
+- **A number of N digits that `complete` printed is accepted with `--width N`,** however many of its leading zeros were dropped, so long as a digit is left.
+- **Padding only adds zeros at the front,** and a line that shows a padded number also shows the one that came in.
+- **No width refuses a listed number, or a valid one with no leading zero.** That it refuses no other valid number that the old module accepted is only tested, since that depends on the bug's exact effect.
 - **`compare` prints a line for each difference and no other.** Each total is the number of lines with that outcome, and the totals add up to the numbers read. It exits with 1 exactly when there's a difference.
 - **The counts that `mistakes` prints are exact,** for every scheme and length: they're what trying every number would give. A substitution or swap that turns any valid number into another has one line, and no other mistake has one.
 - **Each of those lines shows its mistake.** Its two numbers are valid, have the length that was asked for, and differ by just the digits that the line names, at the place that it names. The search for them always finds such a pair.
-- **`slips` prints a slip exactly when `check` would accept both numbers,** by the table and the list that's named. Each is printed once, word for word, under its number's first line and smallest first, and each refused number is named. It exits with 1 exactly when a number is refused or a slip reaches a line, and never asks the old module's schemes.
+- **`slips` prints a slip exactly when `check` would accept both numbers,** by the table and the list that's named, with no `--width`. Each is printed once, word for word, under its number's first line and smallest first, and each refused number is named. It exits with 1 exactly when a number is refused or a slip reaches a line, and never asks the old module's schemes.
 - **Its totals are exact.** They count the printed slips, and "possible" is nine for each digit and one for each two different neighbors.
 - Without `--issued`, `complete` prints each cleaned body with one more digit, and that number is valid.
 - **No number that `complete --issued` prints equals, or is one slip from, an issued number or another that it prints.**
@@ -115,6 +131,6 @@ Here "valid" means that the scheme's table accepts the number. Unless it's about
 - That the exception list is in the order of the file.
 - Which file's fault is reported when two have one, and which lines `complete` names when it gives up.
 - That the schemes' totals in `slips` come in the order luhn, mod11, weighted731, verhoeff.
-- Parsing the command line, what's written to standard error, and the exit code of a run that gives up for any other reason.
+- Parsing the command line, including which values of `--width` are refused, what's written to standard error, and the exit code of a run that gives up for any other reason.
 
-The counts are tested as well as proved, in case the claim is wrong: against trying every number of up to 5 digits, against `mod11`'s formula at lengths up to 30, and against the schemes' known properties at lengths up to 40. So are `slips` and `complete --issued`, against slow models on short numbers, and against counts that were worked out separately for 200,000.
+The counts are tested as well as proved, in case the claim is wrong: against trying every number of up to 5 digits, against `mod11`'s formula at lengths up to 30, and against the schemes' known properties at lengths up to 40. So are `slips` and `complete --issued`, against slow models on short numbers, and against counts that were worked out separately for 200,000. `check --width` is tested against a slow model that asks the real old module.
