@@ -93,27 +93,41 @@ A million numbers take a few seconds, and so do the mistakes for a length of 1,0
 - NOTES.md has the rules, and what was decided where the spec is silent.
 
 ## What's proved
-Here "valid" means that the scheme's table accepts the number. Unless it's about giving up, what's said of a command holds for each run of it that exits with 0 or 1, from the files and options that it was given to all that it prints on standard output.
-- **No line is lost.** Each line that isn't blank is read once and in order, with its own scheme, text and line number. A file that can be read is refused exactly when such a line isn't a scheme and then text with no zero byte or line break.
-- **No issued number is locked out.** `exceptions` prints a list only if the cleaning read every line that isn't blank as a number, and it asks the old module about each one. Each number that it accepts is valid or is on the printed list.
-- **The list has nothing else on it,** and reading the printed JSON gives the same list.
-- **If `exceptions` or `slips` gives up at lines that aren't numbers, it names all of them and no others,** once each and in order. It prints nothing on standard output, and exits with 2. That those messages reach standard error, with nothing else, is only tested.
-- **An exception covers only that exact number:** the same scheme and the same digits, leading zeros included. With `--width`, that's the number that came in.
-- **`check` prints the right verdict for each line,** word for word, by the table, the width and the list in the file that `--exceptions` names. It exits with 1 exactly when one is a refusal, and never asks the old module's schemes.
+A number is "valid" if its scheme's table accepts it, and "listed" if it's on the exception list. Two numbers are the same only if their schemes and cleaned digits are, leading zeros included, so `luhn 18` isn't `luhn 0018`. The rules for each command hold whenever it exits with 0 or 1.
+
+Reading files, and giving up:
+- **No line is lost.** Each line that isn't blank is read once and in order, with its own scheme, text and line number. A line with an unknown scheme, a zero byte or a stray line break stops the command.
+- **If `exceptions` or `slips` gives up at lines that aren't numbers, it names all of them and no others,** once each and in order. It prints nothing on standard output, and exits with 2.
+- **A command gives up only for a reason:** one of those above, a line that isn't a number in `complete`, a damaged list, or a failure to read or print.
+
+`exceptions` and `compare`:
+- **No number in your issued file is locked out.** `exceptions` prints a list only if every line is blank or was read as a number. Each of those numbers that the old module accepts is valid or listed.
+- **Nothing extra is listed.** Each listed number is in your file, is accepted by the old module, and isn't valid. Reading the printed JSON gives the same list.
+- **`compare` prints a line for each difference and no other.** Each total is the number of lines with that outcome, and the totals add up to the numbers read. It exits with 1 exactly when there's a difference.
+
+`check`:
+- **It prints the right verdict for each line.** A number that isn't padded is accepted exactly when it's valid or listed, and a padded one exactly when it's valid. It exits with 1 exactly when a line is refused, and never asks the old module's schemes.
+- **An exception covers only that exact number,** as it came in. So a listed number that has lost zeros may be refused, even with `--width`.
 - **A number of N digits that `complete` printed is accepted with `--width N`,** however many of its leading zeros were dropped, so long as a digit is left.
 - **Padding only adds zeros at the front,** and a line that shows a padded number also shows the one that came in.
-- **No width refuses a listed number, or a valid one with no leading zero.** That it refuses no other valid number that the old module accepted is only tested, since that depends on the bug's exact effect.
-- **`compare` prints a line for each difference and no other.** Each total is the number of lines with that outcome, and the totals add up to the numbers read. It exits with 1 exactly when there's a difference.
-- **The counts that `mistakes` prints are exact,** for every scheme and length: they're what trying every number would give. A substitution or swap that turns any valid number into another has one line, and no other mistake has one.
+- **No width locks out an issued number that worked with the old module,** if it comes in whole and you give `check` your list. That's proved for listed numbers, and for valid ones with no leading zero. For a valid one with a leading zero, `check` works out whether the old module would accept it, and that's only tested.
+
+`mistakes`, which leaves out exceptions and `--width`:
+- **Its counts are exact,** for every scheme and length: they're what trying every number would give. A substitution or swap that turns any valid number into another has one line, and no other mistake has one.
 - **Each of those lines shows its mistake.** Its two numbers are valid, have the length that was asked for, and differ by just the digits that the line names, at the place that it names. The search for them always finds such a pair.
-- **`slips` prints a slip exactly when `check` would accept both numbers,** by the table and the list that's named, with no `--width`. Each is printed once, word for word, under its number's first line and smallest first, and each refused number is named. It exits with 1 exactly when a number is refused or a slip reaches a line, and never asks the old module's schemes.
-- **Its totals are exact.** They count the printed slips, and "possible" is nine for each digit and one for each two different neighbors.
-- Without `--issued`, `complete` prints each cleaned body with one more digit, and that number is valid.
-- **No number that `complete --issued` prints equals, or is one slip from, an issued number or another that it prints.**
-- **It prints each body's valid number or names it, never both,** in order. It holds one back only if that number is taken or one slip from one that is, and the message gives the true reason and the smallest such number. It exits with 1 exactly when it holds one back. That those messages reach standard error, with nothing else, is only tested.
-- A command gives up only if reading or printing fails, a line or the list is refused, or `exceptions`, `slips` or `complete` is given something that isn't a number.
+
+`slips`:
+- **It prints a slip exactly when `check` would accept both numbers,** with the same list and no `--width`. Each is printed once, under its number's first line and smallest first, and each refused number is named. It exits with 1 exactly when a number is refused or a slip reaches another in the file, and never asks the old module's schemes.
+- **Its totals are exact.** They count the printed slips. In each accepted number, "possible" counts nine substitutions for each digit, and one swap for each two different neighbors.
+
+`complete`:
+- **Each number that it prints is valid,** and is a cleaned body with one more digit. Without `--issued`, it prints one for every body.
+- **With `--issued`, no number that it prints equals, or is one slip from, one in that file or another that it prints.**
+- **Each body is either printed or named as held back,** in order. It's held back only if its number is taken or one slip from one that is, and the message gives the true reason and the smallest such number. It exits with 1 exactly when it holds one back.
 
 ### Where the proofs stop
+- They know your issued numbers only as the cleaning reads them from your file. One that's missing, cut short or joined to a second column isn't protected.
+- They cover which lines and bodies are named in messages. That those messages reach standard error, with nothing else, is only tested.
 - They take the old module's answers as they come, and say nothing about the C code. Its schemes aren't asked about text that its cleaning refuses.
 - They take the tables, which one each scheme uses, and the step that reads one digit by a table, as the meaning of "valid". A wrong entry would leave every proof true.
 - They start after the command line is parsed, and rely on Stet's libraries for files, JSON and big numbers.
