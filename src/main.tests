@@ -323,6 +323,33 @@ test "a number that the old module refuses doesn't stop exceptions" with scenari
   })
 }
 
+test "exceptions prints no list if its file has no numbers" with scenarios {
+  contents = each("", "\n \t\r\n\n", "\u{feff}")
+  with_tool(() => {
+    scenarios.write_file("blank", contents)
+    expect run_command("exceptions -", input: contents) == failure("the file has no numbers")
+    expect run_command("exceptions blank") == failure("the file has no numbers")
+  })
+}
+
+test "numbers that need no exception give an empty list" with scenarios {
+  (input, accepted) = each(("\nluhn 18\n", 1), ("luhn 19", 0))
+  with_tool(() => {
+    expect run_command("exceptions -", input: input) == CommandResult {
+      stdout: Exceptions.empty().to_json(),
+      stderr: "1 issued, {accepted} accepted by the old module, 0 listed\n",
+    }
+  })
+}
+
+test "every other command takes a file with no numbers" with scenarios {
+  command = each("check blank", "complete blank", "complete - --issued blank", "slips blank")
+  with_tool(() => {
+    scenarios.write_file("blank", each("", "\n \n"))
+    expect run_command(command) == CommandResult {}
+  })
+}
+
 test "a line that can't be read is reported without those that aren't numbers" with scenarios {
   (line, message) = each(
     ("isbn 0306406152", "expected luhn, mod11, weighted731 or verhoeff, and then a number"),
