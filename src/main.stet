@@ -122,6 +122,7 @@ fn list_exceptions(file: cli.FileOrDash) -> u8 {
   }
 
   claim if Legacy.clean returned none { fails :not_numbers(_, _) }
+  claim succeeds or fails :write_failed(_) or io.printed() == ""
 
   issued = read_entries(file)
   accepted = entries.accepted_by_old_module(issued) catch e {

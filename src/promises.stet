@@ -48,9 +48,11 @@ spec fn has_nothing_extra(list: Exceptions, issued: [Entry]) -> Bool {
   }
 }
 
+// The file has to have a number, since a list made from none would cover nobody.
 spec fn did_list_exceptions(file: cli.FileOrDash) -> Bool {
   io.printed() is some(printed) and any issued: List<Entry> {
     were_read_from(file, issued)
+      and issued.size > 0
       and (every entry in issued { entries.was_read_as_number(entry) })
       and any list: Exceptions {
         list.is_saved_as(printed) and covers(list, issued) and has_nothing_extra(list, issued)
