@@ -14,7 +14,7 @@
 6. Apart from the bug, the changeover changes no answer: a number is cleaned as it always was, and one with no leading zero has the same check digit.
 7. If `exceptions` prints a list, every line of my file was blank or was read as a number.
 8. If it stops for lines that aren't numbers, it names all of them and no others.
-9. A file of nothing but numbers and blank lines gives its list, whatever the old module says of those numbers.
+9. `exceptions` prints a list only from a file with at least one number. If the rest is numbers and blank lines, it always does, whatever the old module says of those numbers.
 10. `slips` prints a slip exactly when `check`, with the same list, accepts both my number and the typed one, and its totals are exact.
 11. No number that `complete --issued` prints equals, or is one slip from, an issued number or another that it prints.
 12. Each body is either printed or named, and is held back only for the reason given.
@@ -30,6 +30,7 @@
 - A line ends with LF or CR LF, and a byte order mark at the start of a file is dropped. Input is read to its end before any line is judged.
 - Blank lines are skipped. A line with an unknown scheme, a zero byte or any other line break (a lone CR, VT, FF, NEL, U+2028 or U+2029) stops every command that reads it, `check` included, before anything is printed. Skipping it could leave an issued number off the list. The first such line is reported alone, without any lines that aren't numbers.
 - Text that the cleaning refuses isn't a number, and nor is a scheme with nothing after it. `compare` counts it as refused by both old and new, and `check` refuses it. `complete` stops at the first such line.
+- Only `exceptions` refuses a file with no numbers. The other commands take one, even as ISSUED.
 - An issued number that the old module refuses, even one of a single digit, doesn't stop `exceptions`, and gets no exception. If its table accepts it, `compare` says so, and `check` accepts it.
 - If only the old module accepts a number and the bug doesn't explain that, `compare` says "for an unknown reason". The number still gets an exception.
 - `check` trusts its list, so that the old schemes can be retired.

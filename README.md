@@ -46,6 +46,8 @@ A line that isn't a number may hide one that's in use. So `exceptions` prints no
     changeover: line 1: it isn't a number
     changeover: line 3: it isn't a number
 
+Nor does it print a list from a file that's empty or all blank, as a failed export leaves. It says `the file has no numbers`, and exits with 2.
+
 **Warning:** a second column of digits stays part of the number, since nothing tells it from a number written in groups. `weighted731 0123 2020-01-05` is read as 012320200105, so 0123 gets no exception. Remove any such column first. `slips`, below, names each issued number that would be refused, so run it with your list. It can't name a joined number that happens to be accepted, as about one in ten is.
 
 `mistakes` counts over all valid numbers of one length, including the check digit. Each undetected mistake comes with a number that was meant and the one that was typed, both of which are accepted.
@@ -98,10 +100,10 @@ A number is "valid" if its scheme's table accepts it, and "listed" if it's on th
 Reading files, and giving up:
 - **No line is lost.** Each line that isn't blank is read once and in order, with its own scheme, text and line number. A line with an unknown scheme, a zero byte or a stray line break stops the command.
 - **If `exceptions` or `slips` gives up at lines that aren't numbers, it names all of them and no others,** once each and in order. It prints nothing on standard output, and exits with 2.
-- **A command gives up only for a reason:** one of those above, a line that isn't a number in `complete`, a damaged list, or a failure to read or print.
+- **A command gives up only for a reason:** one of those above, a line that isn't a number in `complete`, a file with no numbers in `exceptions`, a damaged list, or a failure to read or print.
 
 `exceptions` and `compare`:
-- **No number in your issued file is locked out.** `exceptions` prints a list only if every line is blank or was read as a number. Each of those numbers that the old module accepts is valid or listed.
+- **No number in your issued file is locked out.** `exceptions` prints a list only if the file has at least one number, and every line is blank or was read as a number. Each of those numbers that the old module accepts is valid or listed.
 - **Nothing extra is listed.** Each listed number is in your file, is accepted by the old module, and isn't valid. Reading the printed JSON gives the same list.
 - **`compare` prints a line for each difference and no other.** Each total is the number of lines with that outcome, and the totals add up to the numbers read. It exits with 1 exactly when there's a difference.
 

@@ -125,6 +125,8 @@ fn list_exceptions(file: cli.FileOrDash) -> u8 {
   claim succeeds or fails :write_failed(_) or io.printed() == ""
 
   issued = read_entries(file)
+  if issued.is_empty() { fail Failure.bad_input("the file has no numbers") }
+
   accepted = entries.accepted_by_old_module(issued) catch e {
     fail Failure.not_numbers(:operand, e.line_numbers)
   }

@@ -176,7 +176,13 @@ test "a changeover locks nobody out, and lets no other number in" (bodies: Bodie
   }
 
   with_tool(() => {
-    scenarios.write_file("made", run_command("exceptions -", input: issued_lines).stdout)
+    made = run_command("exceptions -", input: issued_lines)
+    if bodies.is_empty() {
+      expect made == failure("the file has no numbers")
+      return
+    }
+
+    scenarios.write_file("made", made.stdout)
     checked = run_command("check - -e made", input: tried.map(number => "{number}\n").join(""))
     expect checked.stdout.lines().map(line => line.contains(": accepted"))
       == tried.map(number => in_use.has(number) or schemes.is_valid(number))
@@ -409,7 +415,11 @@ test "exceptions lists from a file of numbers, or names each line that isn't one
     }
 
     made = run_command("exceptions -", input: mended)
-    expect made.exit_code == 0 and Exceptions.from_json(made.stdout).exceptions.keys() == listed
+    if mended.is_blank() {
+      expect made == failure("the file has no numbers")
+    } else {
+      expect made.exit_code == 0 and Exceptions.from_json(made.stdout).exceptions.keys() == listed
+    }
   })
 }
 

@@ -178,5 +178,6 @@ spec fn had_cause_to_fail(command: Command) -> Bool {
     or io.read failed _
     or Exceptions.from_json failed _
     or (command is :exceptions(_) | :complete(_) | :slips(_, _) and Legacy.clean returned none)
+    or (command is :exceptions(_) and any entries.parse_all(_) returned all { all.is_empty() })
     or io.with_stdout failed _
 }
