@@ -665,6 +665,47 @@ test "complete names each body that it holds back, in order and with its reason"
   })
 }
 
+test "complete holds back an issued number with more or fewer zeros, and names the shortest"
+    with scenarios {
+  with_tool(() => {
+    taken = "luhn O1-8\nluhn 18\nweighted731 0123\nmod11 026\n"
+    expect complete_with(taken, "luhn 001\nweighted731 12\nluhn 2\n") == CommandResult {
+      exit_code: 1,
+      stdout: "luhn 26\n",
+      stderr: messages([
+        "line 1: luhn 0018 differs only by leading zeros from 18",
+        "line 2: weighted731 123 differs only by leading zeros from 0123",
+      ]),
+    }
+  })
+}
+
+test "complete holds back an earlier new number with other zeros" with scenarios {
+  with_tool(() => {
+    expect complete_with("", "luhn 01\nluhn 1\nweighted731 012\nweighted731 12\n")
+      == CommandResult {
+        exit_code: 1,
+        stdout: lines(["luhn 018", "weighted731 0125", "weighted731 123"]),
+        stderr: messages(["line 2: luhn 18 differs only by leading zeros from 018"]),
+      }
+  })
+}
+
+test "being taken or one slip away wins over leading zeros" with scenarios {
+  with_tool(() => {
+    bodies = "luhn 001\nluhn 01\nluhn 10\nluhn 1\n"
+    expect complete_with("luhn 18\nluhn 0019\nluhn 00018\n", bodies) == CommandResult {
+      exit_code: 1,
+      stdout: "luhn 109\n",
+      stderr: messages([
+        "line 1: luhn 0018 is one slip from 0019",
+        "line 2: luhn 018 differs only by leading zeros from 18",
+        "line 4: luhn 18 is taken",
+      ]),
+    }
+  })
+}
+
 test "complete exits with 0 if it holds nothing back, as it does without --issued" with scenarios {
   with_tool(() => {
     expect complete_with("luhn 26", "\nluhn 1") == CommandResult { stdout: "luhn 18\n" }
