@@ -1,7 +1,7 @@
 // Keeps new numbers clear of those that are taken.
 import ./entries { NumberLine }
 import ./mistakes { differ_by, is_one_slip }
-import ./numbers { Digits, Number }
+import ./numbers { Digits, Number, differ_only_by_zeros }
 import ./schemes
 
 part proofs/issuing
@@ -57,7 +57,7 @@ pub spec fn are_decisions_on(
 }
 
 spec fn are_apart(a: Number, b: Number) -> Bool {
-  a != b and not is_one_slip(a, b) and not is_one_slip(b, a)
+  a != b and not is_one_slip(a, b) and not is_one_slip(b, a) and not differ_only_by_zeros(a, b)
 }
 
 // No new number can be taken for an issued one or another new one, nor one of those for it.

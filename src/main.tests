@@ -760,6 +760,8 @@ test "complete takes one file of issued numbers, and one file from standard inpu
   })
 }
 
+fn value_of(number: Number) -> Int { number.digits.to_int() else panic("these are short") }
+
 // The slow model of `complete --issued`, which compares each new number with every taken one.
 fn modeled_completion(in_use: [Number], bodies: [Number]) -> CommandResult {
   var taken = copy in_use, expected = CommandResult {}
@@ -768,11 +770,17 @@ fn modeled_completion(in_use: [Number], bodies: [Number]) -> CommandResult {
     near = taken
       .filter(other => other.scheme == number.scheme)
       .filter(other => slip_between(other.digits, number.digits) is not none)
-      .sorted_by(other => other.digits.to_int() else panic("these are short"))
+      .sorted_by(other => value_of(other))
+    same_value = taken
+      .filter(other => other.scheme == number.scheme and value_of(other) == value_of(number))
+      .sorted_by(other => other.digits.size)
     if taken.has(number) {
       expected.stderr.add("changeover: line {at + 1}: {number} is taken\n")
     } else if near.first() is some(other) {
       expected.stderr.add("changeover: line {at + 1}: {number} is one slip from {other.digits}\n")
+    } else if same_value.first() is some(other) {
+      expected.stderr.add("changeover: line {at + 1}: {number} ")
+      expected.stderr.add("differs only by leading zeros from {other.digits}\n")
     } else {
       expected.stdout.add("{number}\n")
       taken.push(number)
@@ -803,6 +811,21 @@ test "complete fills a crowded range with numbers that no slip connects" with sc
     scenarios.write_file("all", list_of(in_use))
     found = run_command("slips - -e all", input: file_of(in_use) + completed.stdout)
     expect found.exit_code == 0 and found.stdout.contains("reaches nobody")
+  })
+}
+
+test "complete agrees with comparing every pair, among numbers of mixed lengths" with scenarios {
+  scheme = each(Scheme.all)
+  in_use = ["0000", "0", "00018", "0018", "19", "0123", "00026", "2363", "004"].map(
+    digits => Number { scheme, digits }
+  )
+  bodies = (every_number(2) + every_number(1) + every_number(3)[..120]).map(digits => Number {
+    scheme,
+    digits,
+  })
+
+  with_tool(() => {
+    expect complete_with(file_of(in_use), file_of(bodies)) == modeled_completion(in_use, bodies)
   })
 }
 

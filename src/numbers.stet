@@ -22,3 +22,15 @@ pub Number is Json
 pub Number is Shown {
   fn text(self) -> Text { "{@scheme.name} {@digits}" }
 }
+
+spec fn has_zeros_before(longer: [u8], shorter: [u8]) -> Bool {
+  longer.size > shorter.size
+    and longer.ends_with(shorter)
+    and every at in 0..longer.size - shorter.size { longer[at] == '0' }
+}
+
+// One is the other with zeros in front, so a spreadsheet or `--width` can turn it into the other.
+pub spec fn differ_only_by_zeros(a: Number, b: Number) -> Bool {
+  a.scheme == b.scheme
+    and (has_zeros_before(a.digits, b.digits) or has_zeros_before(b.digits, a.digits))
+}
