@@ -16,7 +16,7 @@
 8. If it stops for lines that aren't numbers, it names all of them and no others.
 9. `exceptions` prints a list only from a file with at least one number. If the rest is numbers and blank lines, it always does, whatever the old module says of those numbers.
 10. `slips` prints a slip exactly when `check`, with the same list, accepts both my number and the typed one, and its totals are exact.
-11. No number that `complete --issued` prints equals, or is one slip from, an issued number or another that it prints.
+11. No number that `complete --issued` prints equals, is one slip from, or differs only by leading zeros from an issued number or another that it prints, in its scheme.
 12. Each body is either printed or named, and is held back only for the reason given.
 13. A number of N digits that `complete` printed is accepted with `--width N`, however many of its leading zeros were dropped, so long as a digit is left.
 14. Padding only ever adds zeros at the front, and a line that shows a padded number also shows the one that came in.
@@ -48,7 +48,7 @@
 - `slips` counts a repeated number once, at its first line, and leaves refused numbers out of the totals. It lists a number's slips by the typed number, smallest first.
 - A slip is "through an exception" if either of its numbers is accepted only by exception. One between two issued numbers is listed and counted from each side.
 - For `complete --issued`, every number in ISSUED is taken, even a refused one, and so is each one printed earlier in the run. One that's held back isn't.
-- "Is taken" wins over "is one slip from", which names the smallest such number.
+- "Is taken" wins over "is one slip from", which names the smallest such number. Both win over "differs only by leading zeros from", which names the shortest.
 - ISSUED is read first, as `exceptions` reads it, but its messages say `issued line 4`. A bad line in BODIES is reported alone, without the bodies that were held back before it.
 - If its output can't be written, `complete --issued` says only that, and doesn't name the bodies that it held back.
 - `complete` refuses `-` for both of its files, and a second `--issued`.

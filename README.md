@@ -75,11 +75,12 @@ Nor does it print a list from a file that's empty or all blank, as a failed expo
       substitutions: 72 possible, 5 undetected, 5 through an exception, 2 to another customer
       neighbor swaps: 6 possible, 0 undetected, 0 through an exception, 0 to another customer
 
-With `--issued`, `complete` holds back a body whose number is taken, or is one slip from one that's taken, and names it on standard error. Every number in that file is taken, and so is each one that this run has printed. Add the printed numbers to the file before the next run.
+With `--issued`, `complete` holds back a body whose number is taken, is one slip from one that's taken, or differs from one only by leading zeros, and names it on standard error. Every number in that file is taken, and so is each one that this run has printed. Add the printed numbers to the file before the next run.
 
-    $ printf 'weighted731 012\nweighted731 013\n' | tmp/main complete - --issued tmp/issued
+    $ printf 'weighted731 012\nweighted731 013\nweighted731 12\n' | tmp/main complete - --issued tmp/issued
     weighted731 0136
     changeover: line 1: weighted731 0125 is one slip from 0123
+    changeover: line 3: weighted731 123 differs only by leading zeros from 0123
 
 The exit code is 1 if `compare` found a difference, `check` or `slips` refused a number, a slip reaches another customer or `complete` held a body back. It's 2 for a bad argument or file, and 3 if the output couldn't be written.
 
@@ -124,8 +125,8 @@ Reading files, and giving up:
 
 `complete`:
 - **Each number that it prints is valid,** and is a cleaned body with one more digit. Without `--issued`, it prints one for every body.
-- **With `--issued`, no number that it prints equals, or is one slip from, one in that file or another that it prints.**
-- **Each body is either printed or named as held back,** in order. It's held back only if its number is taken or one slip from one that is, and the message gives the true reason and the smallest such number. It exits with 1 exactly when it holds one back.
+- **With `--issued`, no number that it prints equals, is one slip from, or differs only by leading zeros from one in that file or another that it prints,** in its scheme.
+- **Each body is either printed or named as held back,** in order. It's held back only for one of those three reasons, and the message gives the first that's true. It names the smallest number that's one slip away, or the shortest with other zeros. It exits with 1 exactly when it holds one back.
 
 ### Where the proofs stop
 - They know your issued numbers only as the cleaning reads them from your file. One that's missing, cut short or joined to a second column isn't protected.

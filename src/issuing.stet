@@ -1,13 +1,13 @@
 // Keeps new numbers clear of those that are taken.
 import ./entries { NumberLine }
 import ./mistakes { differ_by, is_one_slip }
-import ./numbers { Digits, Number, differ_only_by_zeros }
+import ./numbers { Digits, Number, differ_only_by_zeros, same_without_zeros }
 import ./schemes
 
 part proofs/issuing
 
 // Why a new number can't be used.
-pub type Clash = taken | one_slip_from(Digits)
+pub type Clash = taken | one_slip_from(Digits) | zeros_apart_from(Digits)
 
 // A body's line and its completed number, which is held back if it has a clash.
 pub data Decision { line_number: Int, number: Number, clash: Clash? }
@@ -15,12 +15,23 @@ pub data Decision { line_number: Int, number: Number, clash: Clash? }
 // The reason is true, and there's none only if the number is clear of all that are taken.
 spec fn is_clash_with(taken: [Number], number: Number, clash: Clash?) -> Bool {
   match clash {
-    none => every other in taken { other != number and not is_one_slip(number, other) }
+    none => every other in taken {
+      other != number and not is_one_slip(number, other) and not differ_only_by_zeros(number, other)
+    }
     some(:taken) => taken.has(number)
     some(:one_slip_from(digits)) => not taken.has(number)
       and (any other in taken { is_one_slip(number, other) and other.digits == digits })
       and every other in taken {
         if is_one_slip(number, other) { digits <= other.digits }
+      }
+    some(:zeros_apart_from(digits)) => (every other in taken {
+      other != number and not is_one_slip(number, other)
+    })
+      and (any other in taken {
+        differ_only_by_zeros(number, other) and other.digits == digits
+      })
+      and every other in taken {
+        if differ_only_by_zeros(number, other) { digits.size <= other.digits.size }
       }
   }
 }
@@ -68,20 +79,41 @@ pub spec fn are_all_clear(new: [Number], issued: [NumberLine]) -> Bool {
   }
 }
 
-fn clash_of(number: Number, taken: Set<Number>) -> Clash? {
-  claim is_clash_with(taken.keys(), number, result)
+// Under each number without its leading zeros, `shortest` has its shortest form that's taken.
+type Taken { numbers: Set<Number> = Set(), shortest: Map<Number, Number> = Map() }
+  claim every bare, number in @shortest {
+    @numbers.has(number) and number.without_leading_zeros() == bare
+  }
 
-  if taken.has(number) { return :taken }
+  claim every number in @numbers {
+    @shortest.get(number.without_leading_zeros()) is some(other)
+      and other.digits.size <= number.digits.size
+  }
+
+fn Taken.add(edit self, number: Number) {
+  claim every other: Number {
+    @numbers.has(other) == (other == number or (old @numbers).has(other))
+  }
+
+  @numbers.add(number)
+  edit shortest = @shortest.get_or_insert(number.without_leading_zeros(), number)
+  if number.digits.size < shortest.digits.size { shortest = number }
+}
+
+fn clash_of(number: Number, taken: Taken) -> Clash? {
+  claim is_clash_with(taken.numbers.keys(), number, result)
+
+  if taken.numbers.has(number) { return :taken }
 
   var near = List<Digits>()
   possible = mistakes.possible_in(number.digits)
   for at, mistake in possible {
     invariant every digits in near {
-      any other in taken { is_one_slip(number, other) and other.digits == digits }
+      any other in taken.numbers { is_one_slip(number, other) and other.digits == digits }
     }
 
     invariant every done in possible[..at] {
-      every other in taken {
+      every other in taken.numbers {
         if other.scheme == number.scheme and differ_by(done, number.digits, other.digits) {
           near.has(other.digits)
         }
@@ -89,15 +121,25 @@ fn clash_of(number: Number, taken: Set<Number>) -> Clash? {
     }
 
     typed = Number { scheme: number.scheme, digits: mistake.made_in(number.digits) }
-    if taken.has(typed) { near.push(typed.digits) }
+    if taken.numbers.has(typed) { near.push(typed.digits) }
   }
 
-  prove every other in taken {
+  prove every other in taken.numbers {
     if is_one_slip(number, other) { near.has(other.digits) }
   }
 
   // They all have the same length, so the order of their texts is that of their values.
-  :one_slip_from(try near.min())
+  if near.min() is some(smallest) { return :one_slip_from(smallest) }
+
+  prove every other in taken.numbers {
+    (number.without_leading_zeros() == other.without_leading_zeros())
+      == differ_only_by_zeros(number, other)
+  } by {
+    same_without_zeros(number, other)
+  }
+
+  shortest = try taken.shortest.get(number.without_leading_zeros())
+  :zeros_apart_from(shortest.digits)
 }
 
 // Completes each body in turn. A number that isn't held back is taken from then on.
@@ -105,18 +147,26 @@ pub fn decide_all(bodies: [NumberLine], issued: [NumberLine]) -> List<Decision> 
   claim are_decisions_on(result, bodies, issued)
   claim are_all_clear(cleared(result), issued)
 
-  var taken = Set.of(issued.map(line => line.number)), decisions = List<Decision>()
+  var taken = Taken {}, decisions = List<Decision>()
+  for at, line in issued {
+    invariant every number: Number {
+      taken.numbers.has(number) == issued[..at].map(done => done.number).has(number)
+    }
+
+    taken.add(line.number)
+  }
+
   for at, body in bodies {
     invariant are_decisions_on(decisions, bodies[..at], issued)
     invariant are_all_clear(cleared(decisions), issued)
     invariant every number: Number {
-      taken.has(number) == taken_after(issued, decisions).has(number)
+      taken.numbers.has(number) == taken_after(issued, decisions).has(number)
     }
 
     number = schemes.complete(body.number)
     clash = clash_of(number, taken)
     decision = Decision { line_number: body.line_number, number, clash }
-    proof same_clash(taken.keys(), taken_after(issued, decisions), number, clash)
+    proof same_clash(taken.numbers.keys(), taken_after(issued, decisions), number, clash)
     proof one_more_decision(decisions, decision, bodies, issued)
     proof stays_clear(decisions, decision, issued)
     if clash is none { taken.add(number) }
@@ -144,10 +194,10 @@ pub fn listing_of(decisions: [Decision]) -> Text {
 
 spec fn wording(decision: Decision) -> List<u8> {
   start = "line {decision.line_number}: {decision.number.scheme.name} {decision.number.digits}"
-  if decision.clash is some(:one_slip_from(other)) {
-    start + " is one slip from {other}"
-  } else {
-    start + " is taken"
+  match decision.clash {
+    some(:one_slip_from(other)) => start + " is one slip from {other}"
+    some(:zeros_apart_from(other)) => start + " differs only by leading zeros from {other}"
+    else => start + " is taken"
   }
 }
 
@@ -169,6 +219,7 @@ pub fn messages_of(decisions: [Decision]) -> List<Text> {
     reason = match clash {
       :taken => "is taken"
       :one_slip_from(other) => "is one slip from {other}"
+      :zeros_apart_from(other) => "differs only by leading zeros from {other}"
     }
 
     messages.push("line {decision.line_number}: {decision.number} {reason}")

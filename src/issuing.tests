@@ -13,8 +13,8 @@ test "an issued number is taken, whether or not anything accepts it" {
   expect clashes("luhn 1", issued: "luhn 81") == [:one_slip_from("81")]
 }
 
-test "a number doesn't clash with another scheme, another length or one that's two slips away" {
-  issued = each("", "mod11 18", "luhn 018", "luhn 8", "luhn 29", "luhn 80")
+test "a number doesn't clash with another scheme, other digits or one that's two slips away" {
+  issued = each("", "mod11 18", "mod11 018", "luhn 118", "luhn 180", "luhn 8", "luhn 29", "luhn 80")
   expect clashes("luhn 1", issued) == [none]
 }
 
@@ -27,4 +27,15 @@ test "being taken wins, and otherwise the smallest number is named" {
 test "a new number becomes taken, unless it's held back" {
   expect clashes("luhn 09\nluhn 90\nluhn 09", issued: "") == [none, :one_slip_from("091"), :taken]
   expect clashes("luhn 09\nluhn 90", issued: "luhn 092") == [:one_slip_from("092"), none]
+}
+
+test "a number clashes with the shortest that has more or fewer leading zeros" {
+  expect clashes("luhn 1", issued: "luhn 018") == [:zeros_apart_from("018")]
+  issued = each("luhn 00018\nluhn 018\nluhn 18", "luhn 18\nluhn 00018", "luhn 018\nluhn 18")
+  expect clashes("luhn 001", issued) == [:zeros_apart_from("18")]
+  expect clashes("luhn 00", issued: "luhn 0000\nluhn 0") == [:zeros_apart_from("0")]
+}
+
+test "a number that's held back doesn't hold back one with other zeros" {
+  expect clashes("luhn 1\nluhn 01", issued: "luhn 19") == [:one_slip_from("19"), none]
 }

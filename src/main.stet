@@ -36,7 +36,7 @@ data CheckOptions {
 
 data CompleteOptions {
   bodies: cli.FileOrDash,
-  issued: cli.FileOrDash?,  // hold back each number that's one of these, or one slip from one
+  issued: cli.FileOrDash?,  // hold back each number that could be taken for one of these
 }
   where not (issued is some(file) and file.text() == "-" and bodies.text() == "-"),
     "BODIES and --issued can't both be standard input"

@@ -34,3 +34,17 @@ pub spec fn differ_only_by_zeros(a: Number, b: Number) -> Bool {
   a.scheme == b.scheme
     and (has_zeros_before(a.digits, b.digits) or has_zeros_before(b.digits, a.digits))
 }
+
+// A number that's all zeros keeps its last one.
+pub fn Number.without_leading_zeros(self) -> Number {
+  claim result == self or (result.scheme == @scheme and has_zeros_before(@digits, result.digits))
+  claim result.digits.size == 1 or result.digits[0] != '0'
+
+  zeros = @digits[..@digits.size - 1].skip(0, "0")
+  Number { scheme: @scheme, digits: Digits(@digits[zeros..]) }
+}
+
+pub proof fn same_without_zeros(a: Number, b: Number) {
+  claim (a.without_leading_zeros() == b.without_leading_zeros())
+    == (a == b or differ_only_by_zeros(a, b))
+}
