@@ -946,7 +946,37 @@ test "a short number that may have been issued is checked as it came" with scena
 
     // So a listed number still passes once a spreadsheet has dropped its zeros.
     expect run_command("check - -e list --width 4", input: "weighted731 123")
-      == CommandResult { stdout: "line 1: weighted731 123: accepted\n" }
+      == CommandResult { stdout: "line 1: weighted731 0123 (from 123): accepted\n" }
+  })
+}
+
+test "check --width shows a listed number whole, if it passes without its zeros" with scenarios {
+  with_tool(() => {
+    scenarios.write_file("made", run_command("exceptions -", input: "verhoeff 00012340").stdout)
+    input = "verhoeff 12340\nverhoeff 00012340\nverhoeff 0012340\nverhoeff 2363\n"
+    expect run_command("check - -e made --width 8", input: input) == CommandResult {
+      exit_code: 1,
+      stdout: lines([
+        "line 1: verhoeff 00012340 (from 12340): accepted",
+        "line 2: verhoeff 00012340: accepted by exception",
+        "line 3: verhoeff 00012340 (from 0012340): refused",
+        "line 4: verhoeff 2363: accepted",
+      ]),
+    }
+  })
+}
+
+test "a short number that needs its own exception stays as it came" with scenarios {
+  with_tool(() => {
+    made = run_command("exceptions -", input: "weighted731 0123\nweighted731 00123\n").stdout
+    scenarios.write_file("made", made)
+    expect run_command("check - -e made --width 5", input: "weighted731 l-23\nweighted731 0123\n")
+      == CommandResult {
+        stdout: lines([
+          "line 1: weighted731 00123 (from 123): accepted",
+          "line 2: weighted731 0123: accepted by exception",
+        ]),
+      }
   })
 }
 
