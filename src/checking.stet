@@ -116,6 +116,21 @@ pub proof fn dropped_zeros_are_put_back(
   claim is_accepted(came, list, width)
 }
 
+// A number that was listed because of the bug is shown whole and accepted at its own width, once it
+// has lost all its zeros, if two digits are left.
+pub proof fn listed_number_is_shown_whole(
+  listed: Number,
+  entry: Entry,
+  list: Exceptions,
+  width: Width,
+) {
+  require list.exceptions.has(listed) and schemes.passes_without_leading_zeros(listed)
+  require width == listed.digits.size and 2 <= listed.without_leading_zeros().digits.size < width
+  claim is_accepted(listed.without_leading_zeros(), list, width)
+  claim verdict_line(Cleaned { entry, number: listed.without_leading_zeros() }, list, width)
+    == "line {entry.line_number}: {listed} (from {listed.without_leading_zeros().digits}): accepted\n"
+}
+
 // No width locks out a listed number, or a valid one that the bug doesn't affect.
 pub proof fn width_locks_nobody_out(number: Number, list: Exceptions, width: Width?) {
   claim if list.exceptions.has(number) { is_accepted(number, list, width) }

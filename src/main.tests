@@ -1018,6 +1018,8 @@ fn modeled_check(file: [Number], listed: [Number], width: Int) -> CommandResult 
       "{longer} (from {came.digits}): accepted"
     } else if longer != came and not may_be_in_use {
       "{longer} (from {came.digits}): refused"
+    } else if longer != came and schemes.is_valid(came) and listed.has(longer) {
+      "{longer} (from {came.digits}): accepted"
     } else if schemes.is_valid(came) {
       "{came}: accepted"
     } else if listed.has(came) {
@@ -1074,5 +1076,25 @@ test "what complete prints is accepted, however many of its zeros are dropped" (
       checked = run_command("check - --width {digits.size}", input: input)
       expect checked.exit_code == 0 and checked.stdout.count(digits) == input.count("\n")
     }
+  })
+}
+
+test "what exceptions lists is shown whole and accepted, once it has lost all its zeros"
+    with scenarios {
+  scheme = each(Scheme.weighted731, :verhoeff)
+  width = each(4, 5, 8, 100)
+  file = every_number(3).map(digits => Number { scheme, digits: digits.pad_start(width, '0') })
+  with_tool(() => {
+    made = run_command("exceptions -", input: file_of(file)).stdout
+    scenarios.write_file("made", made)
+    listed = Exceptions.from_json(made).exceptions.keys().filter(number => value_of(number) >= 10)
+    var input = "", stdout = ""
+    for at, number in listed {
+      input.add("{scheme.name} {value_of(number)}\n")
+      stdout.add("line {at + 1}: {number} (from {value_of(number)}): accepted\n")
+    }
+
+    expect listed.size > 0
+    expect run_command("check - -e made --width {width}", input: input) == CommandResult { stdout }
   })
 }
