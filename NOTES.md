@@ -1,9 +1,7 @@
 # Notes
 
 ## Open questions about the spec
-`check --width`, as its ticket words it, would break rules 1 and 2 below, so those rules win where they clash.
-- **May `--width` refuse an issued number that's shorter than N?** For now, no (rule 1). With `--width 4`, `weighted731 123` is accepted as it came, though `0123` isn't valid, since 123 may be in use. The cost is that a mistyped short number has two chances to pass. If no issued number is shorter than N, that can go.
-- **May padding lead to an exception?** For now, no (rule 2). With `weighted731 00123` listed and `--width 5`, `0123` is refused. A number that `exceptions` listed still passes once it has lost all its zeros, unless a lone 0 is all that's left.
+None.
 
 ## Rules that must always hold
 1. If my issued number worked with the old module, it still works: the new scheme accepts it, or it's on the exception list.
@@ -20,6 +18,9 @@
 12. Each body is either printed or named, and is held back only for the reason given.
 13. A number of N digits that `complete` printed is accepted with `--width N`, however many of its leading zeros were dropped, so long as a digit is left.
 14. Padding only ever adds zeros at the front, and a line that shows a padded number also shows the one that came in.
+15. `--width` never refuses a whole issued number that worked with the old module, even one that's shorter than N.
+16. Padding never lets a number in by exception.
+17. A number of N digits that `exceptions` listed is shown whole and accepted, with that list and `--width N`, after losing all its leading zeros, if two digits are left.
 
 ## Other rules
 - The old module has four schemes: Luhn, modulus 11, weights 7-3-1 and Verhoeff.
@@ -35,8 +36,9 @@
 - If only the old module accepts a number and the bug doesn't explain that, `compare` says "for an unknown reason". The number still gets an exception.
 - `check` trusts its list, so that the old schemes can be retired.
 - A missing or damaged exception list stops `check` and `slips`, and so does naming more than one. Without `--exceptions`, there are no exceptions.
-- With `--width`, a padded number is judged by its table alone, and never by the list.
-- If its table refuses the padded number, but the one that came in may have been issued, that one is checked and printed as it is without `--width`. It may have been issued if it's listed, or if it's valid both with and without its leading zeros, so that the old module accepted it too.
+- With `--width`, a padded number is judged by its table alone, and never by the list. So with `weighted731 00123` listed and `--width 5`, `0123` is refused.
+- If its table refuses the padded number, but the one that came in may have been issued, that one is checked as it is without `--width`. It may have been issued if it's listed, or if it's valid both with and without its leading zeros, so that the old module accepted it too.
+- Such a number is printed as it came, unless it's valid and its padded form is listed. Then the line shows both, and says plain "accepted".
 - `slips` has no `--width`, so what it says of `check` is about `check` without it.
 - Without `--issued`, `complete` doesn't know which bodies are already in use, so a body whose number is listed would get a second check digit.
 - Counts are printed with commas between the thousands, and line numbers without.

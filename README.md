@@ -38,6 +38,11 @@ A spreadsheet drops leading zeros, and `check --width N` puts them back. N is ho
 
 Line 4 isn't padded, because 0123 isn't valid and 123 may be an issued number. Where the padded number isn't valid, one that's listed, or that both the old module and its table accept, is checked as it came. A padded number is never accepted by exception, since an exception covers only its exact number.
 
+If a number passes as it came, with no exception, and its padded form is listed, the line shows that form, so that you can match it to your issued file.
+
+    $ echo 'weighted731 123' | tmp/main check - --width 4 -e tmp/list.json
+    line 1: weighted731 0123 (from 123): accepted
+
 **Warning:** so with `--width`, a mistyped short number has two chances to pass in `weighted731` and `verhoeff`, padded and as it came. `mistakes` and `slips` don't count that.
 
 A line that isn't a number may hide one that's in use. So `exceptions` prints no list until you've mended every such line, and names them all on standard error.
@@ -109,8 +114,9 @@ Reading files, and giving up:
 - **`compare` prints a line for each difference and no other.** Each total is the number of lines with that outcome, and the totals add up to the numbers read. It exits with 1 exactly when there's a difference.
 
 `check`:
-- **It prints the right verdict for each line.** A number that isn't padded is accepted exactly when it's valid or listed, and a padded one exactly when it's valid. It exits with 1 exactly when a line is refused, and never asks the old module's schemes.
-- **An exception covers only that exact number,** as it came in. So a listed number that has lost zeros may be refused, even with `--width`.
+- **It prints the right verdict for each line.** A number that's checked as it came is accepted exactly when it's valid or listed, and any other exactly when it's valid once padded. It exits with 1 exactly when a line is refused, and never asks the old module's schemes.
+- **An exception covers only that exact number,** as it came in. So a listed number that has lost only some of its zeros, or has just one digit left, may be refused, even with `--width`.
+- **A number of N digits that's listed because of the bug is shown whole and accepted with `--width N`,** after losing all its leading zeros, if two digits are left. That the bug accounts for every number that `exceptions` lists is only tested.
 - **A number of N digits that `complete` printed is accepted with `--width N`,** however many of its leading zeros were dropped, so long as a digit is left.
 - **Padding only adds zeros at the front,** and a line that shows a padded number also shows the one that came in.
 - **No width locks out an issued number that worked with the old module,** if it comes in whole and you give `check` your list. That's proved for listed numbers, and for valid ones with no leading zero. For a valid one with a leading zero, `check` works out whether the old module would accept it, and that's only tested.

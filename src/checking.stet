@@ -3,7 +3,7 @@ import ./entries { Cleaned, Entry, were_cleaned_to }
 import ./exceptions { Exceptions, Verdict }
 import ./legacy { Legacy }
 import ./numbers { Number }
-import ./padding { Width, is_valid_when_filled, needs_padding, zero_filled }
+import ./padding { Width, is_listed_when_filled, is_valid_when_filled, needs_padding, zero_filled }
 import ./schemes { is_valid }
 
 pub data Checked { report: Text, has_refusals: Bool }
@@ -25,8 +25,9 @@ spec fn is_refused(cleaned: Cleaned, list: Exceptions, width: Width?) -> Bool {
 spec fn verdict_line(cleaned: Cleaned, list: Exceptions, width: Width?) -> List<u8> {
   start = "line {cleaned.entry.line_number}: "
   number = cleaned.number else return start + "refused, since it isn't a number\n"
-  if needs_padding(number, width, list) {
-    ending = if is_valid_when_filled(number, width) { "accepted" } else { "refused" }
+  if needs_padding(number, width, list)
+      or (is_valid(number) and is_listed_when_filled(number, width, list)) {
+    ending = if is_accepted(number, list, width) { "accepted" } else { "refused" }
     return start
       + "{number.scheme.name} "
       + zero_filled(number, width)
@@ -59,6 +60,40 @@ pub spec fn is_check_of(
   }
 }
 
+// Adds the entry's line to the report, and returns its verdict.
+fn add_verdict(
+  edit report: Text,
+  entry: Entry,
+  cleaned: Number?,
+  list: Exceptions,
+  width: Width?,
+) -> Verdict {
+  claim report == (old report).bytes + verdict_line(Cleaned { entry, number: cleaned }, list, width)
+  claim (result is :refused) == is_refused(Cleaned { entry, number: cleaned }, list, width)
+
+  number = cleaned else {
+    report.add("line {entry.line_number}: refused, since it isn't a number\n")
+    return :refused
+  }
+
+  if padding.padded(number, width, list) is some(padded) {
+    // An exception covers only its own number, and not the shorter ones that pad to it.
+    verdict: Verdict = if is_valid(padded) { :valid } else { :refused }
+    report.add("line {entry.line_number}: {padded} (from {number.digits}): {verdict.description}\n")
+    return verdict
+  }
+
+  verdict = list.verdict(number)
+  if verdict is :valid and padding.listed_form(number, width, list) is some(listed) {
+    // It passes as it came, so the list only changes how it's shown.
+    report.add("line {entry.line_number}: {listed} (from {number.digits}): {verdict.description}\n")
+  } else {
+    report.add("line {entry.line_number}: {number}: {verdict.description}\n")
+  }
+
+  verdict
+}
+
 // The report has a line for each entry.
 pub fn check_all(entries: [Entry], list: Exceptions, width: Width?) -> Checked {
   claim is_check_of(entries, list, width, result.report, result.has_refusals)
@@ -82,22 +117,7 @@ pub fn check_all(entries: [Entry], list: Exceptions, width: Width?) -> Checked {
 
     cleaned = entry.number()
     spec all = all + [Cleaned { entry, number: cleaned }]
-    if cleaned is some(number) {
-      if padding.padded(number, width, list) is some(padded) {
-        // An exception covers only its own number, and not the shorter ones that pad to it.
-        verdict: Verdict = if is_valid(padded) { :valid } else { :refused }
-        report.add("line {entry.line_number}: {padded} (from {number.digits})")
-        report.add(": {verdict.description}\n")
-        if verdict is :refused { has_refusals = true }
-      } else {
-        verdict = list.verdict(number)
-        report.add("line {entry.line_number}: {number}: {verdict.description}\n")
-        if verdict is :refused { has_refusals = true }
-      }
-    } else {
-      report.add("line {entry.line_number}: refused, since it isn't a number\n")
-      has_refusals = true
-    }
+    if add_verdict(edit report, entry, cleaned, list, width) is :refused { has_refusals = true }
   }
 
   Checked { report, has_refusals }

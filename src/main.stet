@@ -222,8 +222,8 @@ fn list_slips(file: cli.FileOrDash, list_file: cli.File?) -> u8 {
 }
 
 fn run(command: Command) -> u8 {
-  claim if succeeds { was_carried_out(command, result) }
   claim if succeeds { result <= 1 }
+  claim if succeeds { was_carried_out(command, result) }
   claim if fails { had_cause_to_fail(command) }
   claim if command is :exceptions(file) | :slips(file, _) and fails :not_numbers(source, named) {
     source is :operand and did_refuse_to_list(file, named)
