@@ -760,6 +760,21 @@ test "complete takes one file of issued numbers, and one file from standard inpu
   })
 }
 
+const one_source = "BODIES and --issued can't be the same file or stream"
+
+test "complete refuses one file for both, but not two with the same contents" with scenarios {
+  with_tool(() => {
+    scenarios.write_file("bodies", "weighted731 013\n")
+    expect run_command("complete bodies --issued {each("bodies", "./bodies")}")
+      == failure(one_source)
+
+    scenarios.write_file("twin", "weighted731 013\n")
+    files = each("bodies --issued twin", "bodies --issued -", "- --issued twin")
+    expect run_command("complete {files}", input: "weighted731 013\n")
+      == CommandResult { stdout: "weighted731 0136\n" }
+  })
+}
+
 fn value_of(number: Number) -> Int { number.digits.to_int() else panic("these are short") }
 
 // The slow model of `complete --issued`, which compares each new number with every taken one.

@@ -25,6 +25,10 @@ expect_text out 'line 2: weighted731 0123: accepted only by the old module'
 expect_exit 2 "$PROGRAM" compare missing
 expect_text err 'no such file or folder'
 
+echo 'weighted731 013' | expect_exit 2 "$PROGRAM" complete - --issued /dev/stdin
+test ! -s out
+expect_text err 'the same file or stream'
+
 # Output that was lost mustn't look like a result.
 onto_full_disk() { "$@" > /dev/full; }
 for command in 'compare issued' 'exceptions issued' 'check issued' 'complete issued' \
