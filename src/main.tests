@@ -775,6 +775,21 @@ test "complete refuses one file for both, but not two with the same contents" wi
   })
 }
 
+test "complete refuses one terminal for both, but takes a terminal and a file" with scenarios {
+  with_tool(() => {
+    scenarios.write_file("/dev/tty", "")  // The simulated disk has no devices of its own.
+    files = each("- --issued /dev/tty", "/dev/tty --issued -")
+    refused = start_command("complete {files}", has_terminal: true)
+    expect refused.wait_for_exit(1m) == 2 and refused.terminal_output().contains(one_source)
+
+    scenarios.write_file("taken", "luhn 26")
+    typed = start_command("complete - --issued taken", has_terminal: true)
+    typed.type_text("luhn 1\r")
+    typed.close_input()
+    expect typed.wait_for_exit(1m) == 0 and typed.stdout().contains("luhn 18")
+  })
+}
+
 fn value_of(number: Number) -> Int { number.digits.to_int() else panic("these are short") }
 
 // The slow model of `complete --issued`, which compares each new number with every taken one.
