@@ -80,7 +80,7 @@ Nor does it print a list from a file that's empty or all blank, as a failed expo
       substitutions: 72 possible, 5 undetected, 5 through an exception, 2 to another customer
       neighbor swaps: 6 possible, 0 undetected, 0 through an exception, 0 to another customer
 
-With `--issued`, `complete` holds back a body whose number is taken, is one slip from one that's taken, or differs from one only by leading zeros, and names it on standard error. Every number in that file is taken, and so is each one that this run has printed. Add the printed numbers to the file before the next run.
+With `--issued`, `complete` holds back a body whose number is taken, is one slip from one that's taken, or differs from one only by leading zeros, and names it on standard error. Every number in that file is taken, and so is each one that this run has printed. Add the printed numbers to the file before the next run. The bodies can't come from that same file or stream, under any name.
 
     $ printf 'weighted731 012\nweighted731 013\nweighted731 12\n' | tmp/main complete - --issued tmp/issued
     weighted731 0136
@@ -106,7 +106,7 @@ A number is "valid" if its scheme's table accepts it, and "listed" if it's on th
 Reading files, and giving up:
 - **No line is lost.** Each line that isn't blank is read once and in order, with its own scheme, text and line number. A line with an unknown scheme, a zero byte or a stray line break stops the command.
 - **If `exceptions` or `slips` gives up at lines that aren't numbers, it names all of them and no others,** once each and in order. It prints nothing on standard output, and exits with 2.
-- **A command gives up only for a reason:** one of those above, a line that isn't a number in `complete`, a file with no numbers in `exceptions`, a damaged list, or a failure to read or print.
+- **A command gives up only for a reason:** one of those above, a line that isn't a number in `complete`, a file with no numbers in `exceptions`, one file or stream for both of `complete`'s inputs, a damaged list, or a failure to read or print.
 
 `exceptions` and `compare`:
 - **No number in your issued file is locked out.** `exceptions` prints a list only if the file has at least one number, and every line is blank or was read as a number. Each of those numbers that the old module accepts is valid or listed.
@@ -152,6 +152,7 @@ Reading files, and giving up:
 - Which characters count as line breaks.
 - The words for `compare`'s outcomes, and whether it blames a difference on the bug.
 - That the exception list is in the order of the file.
+- That `complete` refuses one file or stream for both of its inputs, and takes two different ones.
 - Which file's fault is reported when two have one, and which lines `complete` names when it gives up.
 - That the schemes' totals in `slips` come in the order luhn, mod11, weighted731, verhoeff.
 - Parsing the command line, including which values of `--width` are refused, what's written to standard error, and the exit code of a run that gives up for any other reason.

@@ -2,6 +2,7 @@
 import cli
 import io
 import system
+import unix { Terminal }
 import ./checking
 import ./comparison
 import ./counting { Length, Tally }
@@ -86,6 +87,22 @@ fn read_numbers(file: cli.FileOrDash, source: Source) -> List<NumberLine> {
 
   all = read_entries(file, source)
   entries.numbers_of(all) catch e { fail Failure.not_numbers(source, e.line_numbers) }
+}
+
+// Returns a path that leads to the file or stream, to tell whether two are the same.
+fn path_to(file: cli.FileOrDash) -> Path {
+  path = file.path() else return "/dev/stdin"
+
+  // /dev/tty stands for the terminal, but it's a device of its own, and not a link.
+  if not Terminal.is_terminal(:input) { return path }
+  is_terminal = (io.real_path(path) == "/dev/tty") catch _ { false }
+  if is_terminal { "/dev/stdin" } else { path }
+}
+
+// This opens neither, since a named pipe would wait for its writer.
+fn are_one_source(first: cli.FileOrDash, second: cli.FileOrDash) -> Bool {
+  // A name that can't be looked up can't be read either, and that's reported in its turn.
+  io.is_same_file(path_to(first), path_to(second)) catch _ { false }
 }
 
 fn read_exceptions(file: cli.File?) -> Exceptions {
@@ -177,6 +194,10 @@ fn complete_clear_of(file: cli.FileOrDash, issued_file: cli.FileOrDash) -> u8 {
   claim if succeeds { did_complete_clear_of(file, issued_file, result) }
   claim if fails :not_numbers(:issued_option, named) { did_refuse_to_list(issued_file, named) }
   claim report_held_back.calls.size == Int(succeeds)
+
+  if are_one_source(file, issued_file) {
+    fail Failure.bad_input("BODIES and --issued can't be the same file or stream")
+  }
 
   issued = read_numbers(issued_file, :issued_option)
   bodies = read_numbers(file, :operand) catch :not_numbers(source, line_numbers) {

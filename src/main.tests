@@ -777,7 +777,10 @@ test "complete refuses one file for both, but not two with the same contents" wi
 
 test "complete refuses one terminal for both, but takes a terminal and a file" with scenarios {
   with_tool(() => {
-    scenarios.write_file("/dev/tty", "")  // The simulated disk has no devices of its own.
+    // The simulated disk has no devices of its own.
+    scenarios.write_file("/dev/tty", "")
+    scenarios.write_file("/dev/stdin", "")
+
     files = each("- --issued /dev/tty", "/dev/tty --issued -")
     refused = start_command("complete {files}", has_terminal: true)
     expect refused.wait_for_exit(1m) == 2 and refused.terminal_output().contains(one_source)

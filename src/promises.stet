@@ -179,5 +179,6 @@ spec fn had_cause_to_fail(command: Command) -> Bool {
     or Exceptions.from_json failed _
     or (command is :exceptions(_) | :complete(_) | :slips(_, _) and Legacy.clean returned none)
     or (command is :exceptions(_) and any entries.parse_all(_) returned all { all.is_empty() })
+    or (command is :complete(_) and io.is_same_file returned true)
     or io.with_stdout failed _
 }

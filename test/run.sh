@@ -30,9 +30,10 @@ test ! -s out
 expect_text err 'the same file or stream'
 
 # Output that was lost mustn't look like a result.
+cp issued twin
 onto_full_disk() { "$@" > /dev/full; }
 for command in 'compare issued' 'exceptions issued' 'check issued' 'complete issued' \
-  'mistakes luhn 3' 'slips issued' 'complete issued --issued issued'
+  'mistakes luhn 3' 'slips issued' 'complete issued --issued twin'
 do
   expect_exit 3 onto_full_disk "$PROGRAM" $command
   expect_text err 'the output is incomplete'
