@@ -39,5 +39,16 @@ do
   expect_text err 'the output is incomplete'
 done
 
+# Exit code 1 says that the bodies that weren't printed were named.
+errors_onto_full_disk() { "$@" 2> /dev/full; }
+echo 'luhn 18' > taken
+printf 'luhn 1\nluhn 2\n' > bodies
+expect_exit 3 errors_onto_full_disk "$PROGRAM" complete bodies --issued taken
+test "$(cat out)" = 'luhn 26'
+
+# With nothing to name, nothing is lost.
+echo 'luhn 2' | expect_exit 0 errors_onto_full_disk "$PROGRAM" complete - --issued taken
+test "$(cat out)" = 'luhn 26'
+
 expect_exit 0 "$PROGRAM" --help
 expect_text out usage
