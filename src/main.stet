@@ -2,7 +2,7 @@
 import cli
 import io
 import system
-import unix { Terminal }
+import unix { Stderr, Terminal }
 import ./checking
 import ./comparison
 import ./counting { Length, Tally }
@@ -194,6 +194,7 @@ fn complete_clear_of(file: cli.FileOrDash, issued_file: cli.FileOrDash) -> u8 {
   claim if succeeds { did_complete_clear_of(file, issued_file, result) }
   claim if fails :not_numbers(:issued_option, named) { did_refuse_to_list(issued_file, named) }
   claim report_held_back.calls.size == Int(succeeds)
+  claim if Stderr.write returned :failed(_) { fails :write_failed(_) }
 
   if are_one_source(file, issued_file) {
     fail Failure.bad_input("BODIES and --issued can't be the same file or stream")
@@ -253,6 +254,9 @@ fn run(command: Command) -> u8 {
   claim if command is :exceptions(_) | :slips(_, _) and Legacy.clean returned none {
     fails :not_numbers(_, _)
   }
+
+  // A held-back body's message is as much a part of the result as the output is.
+  claim if command is :complete(_) and Stderr.write returned :failed(_) { fails :write_failed(_) }
 
   match command {
     :compare(issued) => compare(issued)
@@ -316,6 +320,10 @@ fn main() -> u8 {
     if failure is :not_numbers(source, named) {
       result == 2 and report_not_numbers(source, named) called
     }
+  }
+
+  claim after run(_) failed failure {
+    if failure is :write_failed(_) { result == 3 }
   }
 
   // Nothing is printed around its output. Those two only print --help, in place of a command.
