@@ -15,7 +15,7 @@ None.
 9. `exceptions` prints a list only from a file with at least one number. If the rest is numbers and blank lines, it always does, whatever the old module says of those numbers.
 10. `slips` prints a slip exactly when `check`, with the same list, accepts both my number and the typed one, and its totals are exact.
 11. No number that `complete --issued` prints equals, is one slip from, or differs only by leading zeros from an issued number or another that it prints, in its scheme.
-12. Each body is either printed or named, and is held back only for the reason given.
+12. Each body is either printed or named, and is held back only for the reason given. If its message can't be written, the exit code is 3.
 13. A number of N digits that `complete` printed is accepted with `--width N`, however many of its leading zeros were dropped, so long as a digit is left.
 14. Padding only ever adds zeros at the front, and a line that shows a padded number also shows the one that came in.
 15. `--width` never refuses a whole issued number that worked with the old module, even one that's shorter than N.
@@ -53,4 +53,5 @@ None.
 - "Is taken" wins over "is one slip from", which names the smallest such number. Both win over "differs only by leading zeros from", which names the shortest.
 - ISSUED is read first, as `exceptions` reads it, but its messages say `issued line 4`. A bad line in BODIES is reported alone, without the bodies that were held back before it.
 - If its output can't be written, `complete --issued` says only that, and doesn't name the bodies that it held back.
+- It prints all its numbers before it names any body, and stops at the first message that it can't write.
 - `complete` refuses a second `--issued`. Before it reads anything, it refuses one file or stream for both of its inputs, even an empty one such as /dev/null. If standard input is a terminal, /dev/tty counts as a name for it.

@@ -87,7 +87,7 @@ With `--issued`, `complete` holds back a body whose number is taken, is one slip
     changeover: line 1: weighted731 0125 is one slip from 0123
     changeover: line 3: weighted731 123 differs only by leading zeros from 0123
 
-The exit code is 1 if `compare` found a difference, `check` or `slips` refused a number, a slip reaches another customer or `complete` held a body back. It's 2 for a bad argument or file, and 3 if the output couldn't be written.
+The exit code is 1 if `compare` found a difference, `check` or `slips` refused a number, a slip reaches another customer or `complete` held a body back. It's 2 for a bad argument or file, and 3 if the output, or the message for a held-back body, couldn't be written.
 
 A million numbers take a few seconds, and so do the mistakes for a length of 1,000. `slips` and `complete --issued` take about 3 seconds on 200,000 numbers of 8 digits. Their time grows with the square of a number's length, so one of 10,000 digits takes about as long.
 
@@ -133,10 +133,11 @@ Reading files, and giving up:
 - **Each number that it prints is valid,** and is a cleaned body with one more digit. Without `--issued`, it prints one for every body.
 - **With `--issued`, no number that it prints equals, is one slip from, or differs only by leading zeros from one in that file or another that it prints,** in its scheme.
 - **Each body is either printed or named as held back,** in order. It's held back only for one of those three reasons, and the message gives the first that's true. It names the smallest number that's one slip away, or the shortest with other zeros. It exits with 1 exactly when it holds one back.
+- **If a held-back body's message can't be written, it exits with 3.**
 
 ### Where the proofs stop
 - They know your issued numbers only as the cleaning reads them from your file. One that's missing, cut short or joined to a second column isn't protected.
-- They cover which lines and bodies are named in messages. That those messages reach standard error, with nothing else, is only tested.
+- They cover which lines and bodies are named in messages, and that those for bodies are written. That the others reach standard error, and that nothing else does, is only tested.
 - They take the old module's answers as they come, and say nothing about the C code. Its schemes aren't asked about text that its cleaning refuses.
 - They take the tables, which one each scheme uses, and the step that reads one digit by a table, as the meaning of "valid". A wrong entry would leave every proof true.
 - They start after the command line is parsed, and rely on Stet's libraries for files, JSON and big numbers.

@@ -193,7 +193,7 @@ fn complete(file: cli.FileOrDash) -> u8 {
 fn complete_clear_of(file: cli.FileOrDash, issued_file: cli.FileOrDash) -> u8 {
   claim if succeeds { did_complete_clear_of(file, issued_file, result) }
   claim if fails :not_numbers(:issued_option, named) { did_refuse_to_list(issued_file, named) }
-  claim report_held_back.calls.size == Int(succeeds)
+  claim report_held_back.calls.size == Int(succeeds or report_held_back failed _)
   claim if Stderr.write returned :failed(_) { fails :write_failed(_) }
 
   if are_one_source(file, issued_file) {
@@ -276,15 +276,23 @@ fn report_error(exit_code: u8, message: Str) -> u8 {
   io.report(exit_code, "changeover: {system.unquoted_line(message)}")
 }
 
-// This doesn't use report_error, which would cut a long number short.
+// This doesn't use report_error, which would cut a long number short, or io.print_error, which
+// would ignore a write that fails.
 fn report_held_back(messages: [Text]) {
   // Each message is written once, in order, and there's no other.
-  claim io.print_error.calls.size == messages.size
-  claim before io.print_error(text) {
-    messages.get(io.print_error.calls.size) is some(next) and text == "changeover: {next}"
+  claim if succeeds { Stderr.write.calls.size == messages.size }
+  claim before Stderr.write(bytes) {
+    messages.get(Stderr.write.calls.size) is some(next) and bytes == "changeover: {next}\n"
   }
 
-  for message in messages { io.print_error("changeover: {message}") }
+  claim fails == (Stderr.write returned :failed(_))
+  claim succeeds or fails :write_failed(_)
+
+  for message in messages {
+    if Stderr.write("changeover: {message}\n") is :failed(reason) {
+      fail Failure.write_failed("a body that was held back couldn't be named: {reason}")
+    }
+  }
 }
 
 fn report_not_numbers(source: Source, line_numbers: [Int]) -> u8 {

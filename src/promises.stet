@@ -181,4 +181,5 @@ spec fn had_cause_to_fail(command: Command) -> Bool {
     or (command is :exceptions(_) and any entries.parse_all(_) returned all { all.is_empty() })
     or (command is :complete(_) and io.is_same_file returned true)
     or io.with_stdout failed _
+    or (command is :complete(_) and Stderr.write returned :failed(_))
 }

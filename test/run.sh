@@ -41,10 +41,13 @@ done
 
 # Exit code 1 says that the bodies that weren't printed were named.
 errors_onto_full_disk() { "$@" 2> /dev/full; }
+with_errors_closed() { "$@" 2>&-; }
 echo 'luhn 18' > taken
 printf 'luhn 1\nluhn 2\n' > bodies
-expect_exit 3 errors_onto_full_disk "$PROGRAM" complete bodies --issued taken
-test "$(cat out)" = 'luhn 26'
+for failing in errors_onto_full_disk with_errors_closed; do
+  expect_exit 3 $failing "$PROGRAM" complete bodies --issued taken
+  test "$(cat out)" = 'luhn 26'
+done
 
 # With nothing to name, nothing is lost.
 echo 'luhn 2' | expect_exit 0 errors_onto_full_disk "$PROGRAM" complete - --issued taken
