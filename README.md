@@ -45,6 +45,10 @@ If a number passes as it came, with no exception, and its padded form is listed,
 
 **Warning:** so with `--width`, a mistyped short number has two chances to pass in `weighted731` and `verhoeff`, padded and as it came. `mistakes` and `slips` don't count that.
 
+**Warning:** if two issued numbers differ only by leading zeros, `--width` may show one as the other. `complete --issued` makes no new such pairs.
+
+**Warning:** the cleaning skips dots and dashes, so a spreadsheet's `364.0` is read as 3640, and the range `100-199` as one number. With `--width`, an empty cell exported as `0` can be accepted.
+
 A line that isn't a number may hide one that's in use. So `exceptions` prints no list until you've mended every such line, and names them all on standard error.
 
     $ printf 'weighted731 0123,Smith\nluhn 18\nluhn\n' | tmp/main exceptions -
@@ -86,6 +90,8 @@ With `--issued`, `complete` holds back a body whose number is taken, is one slip
     weighted731 0136
     changeover: line 1: weighted731 0125 is one slip from 0123
     changeover: line 3: weighted731 123 differs only by leading zeros from 0123
+
+**Warning:** two runs of `complete --issued` at once can give out the same number, and `slips` doesn't name repeats.
 
 The exit code is 1 if `compare` found a difference, `check` or `slips` refused a number, a slip reaches another customer or `complete` held a body back. It's 2 for a bad argument or file, and 3 if the output, or the message for a held-back body, couldn't be written.
 

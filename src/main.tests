@@ -1131,3 +1131,13 @@ test "what exceptions lists is shown whole and accepted, once it has lost all it
     expect run_command("check - -e made --width {width}", input: input) == CommandResult { stdout }
   })
 }
+
+test "the limits that README.md warns of are as it says" with scenarios {
+  with_tool(() => {
+    expect run_command("check - --width 4", input: "luhn 364.0\nluhn 0\n").stdout
+      == lines(["line 1: luhn 3640: accepted", "line 2: luhn 0000 (from 0): accepted"])
+    expect run_command("complete -", input: "luhn 100-199").stdout == "luhn 1001999\n"
+    expect run_command("check - --width 4", input: "luhn 18\nluhn 0018\n").stdout
+      == lines(["line 1: luhn 0018 (from 18): accepted", "line 2: luhn 0018: accepted"])
+  })
+}
