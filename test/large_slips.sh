@@ -1,5 +1,5 @@
 #!/bin/sh
-# Runs 200,000 zero-padded numbers of 8 digits through slips and complete --issued, in $PROGRAM.
+# Runs 200,000 zero-padded numbers of 8 digits through slips, complete and check, in $PROGRAM.
 set -eu
 
 same() { [ "$2" = "$3" ] || { echo "$1: expected $3, but got $2"; exit 1; }; }
@@ -37,6 +37,17 @@ same "printed" "$(grep -c '' out)" 99905
 cat issued out > grown
 expect_findings slips grown --exceptions list
 same "slips to another customer" "$(grep -c 'reaches line' out)" 28432
+
+# Without their zeros, the old bodies would give the old numbers without theirs.
+seq -f 'verhoeff %.0f' 1 200000 > short_bodies
+expect_findings complete short_bodies --issued issued
+test ! -s out
+same "held back for zeros" "$(grep -c 'differs only by leading zeros' err)" 200000
+awk '{ print "verhoeff", $NF }' err | cmp - issued
+
+# Once a spreadsheet has dropped their zeros, the old numbers are all shown whole.
+sed -E 's/ 0+/ /' issued | "$PROGRAM" check - --exceptions list --width 8 > shown
+cut -d' ' -f3,4 shown | cmp - issued
 
 # A number has no limit on its length here either.
 { printf 'verhoeff '; seq 1 1500 | tr -d '\n'; } | "$PROGRAM" complete - --issued issued > long
