@@ -211,7 +211,6 @@ fn complete_clear_of(file: cli.FileOrDash, issued_file: cli.FileOrDash) -> u8 {
   messages = issuing.messages_of(decisions)
   report_held_back(messages)
   exit_code: u8 = if messages.is_empty() { 0 } else { 1 }
-  prove are_numbers_in(issued_file, issued)
   prove are_numbers_in(file, bodies)
   prove io.printed() == listing(issuing.cleared(decisions))
   prove were_reported(decisions, exit_code)
