@@ -53,5 +53,5 @@ None.
 - "Is taken" wins over "is one slip from", which names the smallest such number. Both win over "differs only by leading zeros from", which names the shortest.
 - ISSUED is read first, as `exceptions` reads it, but its messages say `issued line 4`. A bad line in BODIES is reported alone, without the bodies that were held back before it.
 - If its output can't be written, `complete --issued` says only that, and doesn't name the bodies that it held back.
-- It prints all its numbers before it names any body, and stops at the first message that it can't write.
+- `complete --issued` prints all its numbers before it names any body, and stops at the first message that it can't write.
 - `complete` refuses a second `--issued`. Before it reads anything, it refuses one file or stream for both of its inputs, even an empty one such as /dev/null. If standard input is a terminal, /dev/tty counts as a name for it.

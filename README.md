@@ -38,12 +38,12 @@ A spreadsheet drops leading zeros, and `check --width N` puts them back. N is ho
 
 Line 4 isn't padded, because 0123 isn't valid and 123 may be an issued number. Where the padded number isn't valid, one that's listed, or that both the old module and its table accept, is checked as it came. A padded number is never accepted by exception, since an exception covers only its exact number.
 
+**Warning:** so with `--width`, a mistyped short number has two chances to pass in `weighted731` and `verhoeff`, padded and as it came. `mistakes` and `slips` don't count that.
+
 If a number passes as it came, with no exception, and its padded form is listed, the line shows that form, so that you can match it to your issued file.
 
     $ echo 'weighted731 123' | tmp/main check - --width 4 -e tmp/list.json
     line 1: weighted731 0123 (from 123): accepted
-
-**Warning:** so with `--width`, a mistyped short number has two chances to pass in `weighted731` and `verhoeff`, padded and as it came. `mistakes` and `slips` don't count that.
 
 **Warning:** if two issued numbers differ only by leading zeros, `--width` may show one as the other. `complete --issued` makes no new such pairs.
 

@@ -12,21 +12,22 @@ pub type Clash = taken | one_slip_from(Digits) | zeros_apart_from(Digits)
 // A body's line and its completed number, which is held back if it has a clash.
 pub data Decision { line_number: Int, number: Number, clash: Clash? }
 
+spec fn is_beyond_a_slip(taken: [Number], number: Number) -> Bool {
+  every other in taken { other != number and not is_one_slip(number, other) }
+}
+
 // The reason is true, and there's none only if the number is clear of all that are taken.
 spec fn is_clash_with(taken: [Number], number: Number, clash: Clash?) -> Bool {
   match clash {
-    none => every other in taken {
-      other != number and not is_one_slip(number, other) and not differ_only_by_zeros(number, other)
-    }
+    none => is_beyond_a_slip(taken, number)
+      and every other in taken { not differ_only_by_zeros(number, other) }
     some(:taken) => taken.has(number)
     some(:one_slip_from(digits)) => not taken.has(number)
       and (any other in taken { is_one_slip(number, other) and other.digits == digits })
       and every other in taken {
         if is_one_slip(number, other) { digits <= other.digits }
       }
-    some(:zeros_apart_from(digits)) => (every other in taken {
-      other != number and not is_one_slip(number, other)
-    })
+    some(:zeros_apart_from(digits)) => is_beyond_a_slip(taken, number)
       and (any other in taken {
         differ_only_by_zeros(number, other) and other.digits == digits
       })
