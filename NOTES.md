@@ -4,23 +4,17 @@
 None.
 
 ## Rules that must always hold
-1. If my issued number worked with the old module, it still works: the new scheme accepts it, or it's on the exception list.
-2. An exception lets in that one number and no other.
+1. If my issued number worked with the old module, it still works: the new scheme accepts it, or it's on the exception list. So long as it comes in whole, no `--width` refuses it, even one that's longer than it is.
+2. An exception lets in that one number and no other, not even one that's padded to it.
 3. A number is on the exception list only if it was issued, the old module accepted it and the new scheme doesn't.
-4. Every mistake that's reported as undetected comes with two numbers that are both accepted and differ by just that mistake.
-5. The counts of mistakes are exact, and no undetected mistake is left out.
-6. Apart from the bug, the changeover changes no answer: a number is cleaned as it always was, and one with no leading zero has the same check digit.
-7. If `exceptions` prints a list, every line of my file was blank or was read as a number.
-8. If it stops for lines that aren't numbers, it names all of them and no others.
-9. `exceptions` prints a list only from a file with at least one number. If the rest is numbers and blank lines, it always does, whatever the old module says of those numbers.
-10. `slips` prints a slip exactly when `check`, with the same list, accepts both my number and the typed one, and its totals are exact.
-11. No number that `complete --issued` prints equals, is one slip from, or differs only by leading zeros from an issued number or another that it prints, in its scheme.
-12. Each body is either printed or named, and is held back only for the reason given. If its message can't be written, the exit code is 3.
-13. A number of N digits that `complete` printed is accepted with `--width N`, however many of its leading zeros were dropped, so long as a digit is left.
-14. Padding only ever adds zeros at the front, and a line that shows a padded number also shows the one that came in.
-15. `--width` never refuses a whole issued number that worked with the old module, even one that's shorter than N.
-16. Padding never lets a number in by exception.
-17. A number of N digits that `exceptions` listed is shown whole and accepted, with that list and `--width N`, after losing all its leading zeros, if two digits are left.
+4. Apart from the bug, the changeover changes no answer: a number is cleaned as it always was, and one with no leading zero has the same check digit.
+5. `exceptions` prints a list exactly when my file has at least one number and every other line is a number or blank, whatever the old module says of those numbers. If it stops for lines that aren't numbers, it names all of them and no others.
+6. The counts of mistakes are exact, and no undetected mistake is left out. Each comes with two numbers that are both accepted and differ by just that mistake.
+7. `slips` prints a slip exactly when `check`, with the same list, accepts both my number and the typed one, and its totals are exact.
+8. No number that `complete --issued` prints equals, is one slip from, or differs only by leading zeros from an issued number or another that it prints, in its scheme.
+9. Each body is either printed or named, and is held back only for the reason given. If its message can't be written, the exit code is 3.
+10. Padding only ever adds zeros at the front, and a line that shows a padded number also shows the one that came in.
+11. `--width N` accepts a number of N digits that has lost leading zeros, in two cases. One that `complete` printed may have lost any of them, so long as a digit is left. One that `exceptions` listed has to have lost them all and have two digits left, and with that list it's also shown whole.
 
 ## Other rules
 - The old module has four schemes: Luhn, modulus 11, weights 7-3-1 and Verhoeff.

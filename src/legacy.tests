@@ -10,7 +10,7 @@ test "cleaning drops separators, reads look-alike letters and keeps leading zero
   expect clean(each("", " - ", "12x3", "+12", "1é2", "１２")) is none
 }
 
-// Rule 6 rests on the cleaning staying as it was, for every byte that can be typed.
+// A number has to be cleaned as it was before the changeover, whichever bytes were typed.
 test "cleaning skips, reads or refuses each byte as it always did" {
   for code in 1..=255 {
     byte = u8(code)
