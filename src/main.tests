@@ -86,6 +86,28 @@ test "compare's totals have commas, and its line numbers don't" with scenarios {
   })
 }
 
+test "compare blames the bug for a number that's all zeros, but refuses a lone zero"
+    with scenarios {
+  input = "\u{feff}luhn 0018\r\nweighted731 0125\r\n\r\n"
+    + "verhoeff 00\r\nverhoeff 04\r\nmod11 18\r\nluhn 0\r\n"
+  with_tool(() => {
+    scenarios.write_file("exported", input)
+    expect run_command("compare exported") == CommandResult {
+      exit_code: 1,
+      stdout: lines([
+        "line 2: weighted731 0125: accepted only by the new scheme",
+        "line 4: verhoeff 00: accepted only by the old module, which drops leading zeros",
+        "line 5: verhoeff 04: accepted only by the new scheme",
+        "6 numbers compared",
+        "  1 accepted by both",
+        "  2 refused by both",
+        "  1 accepted only by the old module, which drops leading zeros",
+        "  2 accepted only by the new scheme",
+      ]),
+    }
+  })
+}
+
 test "exceptions lists the numbers that only the old module accepts" with scenarios {
   with_tool(() => {
     expect run_command("exceptions issued") == failure("line 7: it isn't a number")
@@ -197,6 +219,15 @@ test "a missing or damaged list isn't taken for an empty one" with scenarios {
   })
 }
 
+test "a list that's cut short after a whole number stops check" with scenarios {
+  with_tool(() => {
+    scenarios.write_file("cut", lines(exception_list.lines()[..5]) + "    }\n")
+    result = run_command("check - -e cut", input: "luhn 18\n")
+    expect result.exit_code == 2 and result.stdout == ""
+    expect result.stderr.starts_with("changeover: cut isn't an exception list: ")
+  })
+}
+
 test "a second list doesn't silently replace the first" with scenarios {
   with_tool(() => {
     scenarios.write_file("other", run_command("exceptions -", input: "verhoeff 00").stdout)
@@ -217,6 +248,32 @@ test "complete adds the table's check digit to each cleaned body" with scenarios
   })
 }
 
+test "without --issued, complete prints a number for every body, even one that clashes"
+    with scenarios {
+  input = "weighted731 O1-2\nmod11 6\n\nverhoeff 0236\nluhn 1\nluhn l\nluhn 01\n"
+  with_tool(() => {
+    expect run_command("complete -", input: input) == CommandResult {
+      stdout: lines([
+        "weighted731 0125",
+        "mod11 60",
+        "verhoeff 02366",
+        "luhn 18",
+        "luhn 18",
+        "luhn 018",
+      ]),
+    }
+  })
+}
+
+test "complete names only the first body that isn't a number" with scenarios {
+  with_tool(() => {
+    expect run_command("complete -", input: "luhn 1\nluhn 2,Smith\nluhn\n")
+      == failure("line 2: it isn't a number")
+    expect complete_with("luhn 18\n", "luhn 1\nluhn 2\nluhn x\nluhn y\n")
+      == failure("line 3: it isn't a number")
+  })
+}
+
 test "mistakes prints the counts, and two numbers for each undetected mistake" with scenarios {
   with_tool(() => {
     expect run_command("mistakes luhn 3") == CommandResult {
@@ -227,6 +284,23 @@ test "mistakes prints the counts, and two numbers for each undetected mistake" w
         "  at digit 1, 90 typed as 09, in 1 number: 901 -> 091",
         "  at digit 2, 09 typed as 90, in 1 number: 109 -> 190",
         "  at digit 2, 90 typed as 09, in 1 number: 190 -> 109",
+      ]),
+    }
+  })
+}
+
+test "mistakes gives one pair for all the numbers that a mistake is missed in" with scenarios {
+  with_tool(() => {
+    expect run_command("mistakes luhn 4") == CommandResult {
+      stdout: lines([
+        "substitutions: 36,000 possible, 36,000 caught, 0 undetected",
+        "neighbor swaps: 2,700 possible, 2,640 caught, 60 undetected",
+        "  at digit 1, 09 typed as 90, in 10 numbers: 0919 -> 9019",
+        "  at digit 1, 90 typed as 09, in 10 numbers: 9019 -> 0919",
+        "  at digit 2, 09 typed as 90, in 10 numbers: 0091 -> 0901",
+        "  at digit 2, 90 typed as 09, in 10 numbers: 0901 -> 0091",
+        "  at digit 3, 09 typed as 90, in 10 numbers: 0109 -> 0190",
+        "  at digit 3, 90 typed as 09, in 10 numbers: 0190 -> 0109",
       ]),
     }
   })
@@ -994,6 +1068,29 @@ test "check --width shows a listed number whole, if it passes without its zeros"
         "line 2: verhoeff 00012340: accepted by exception",
         "line 3: verhoeff 00012340 (from 0012340): refused",
         "line 4: verhoeff 2363: accepted",
+      ]),
+    }
+  })
+}
+
+test "a listed number is shown whole only at its own width, and a lone zero doesn't pass for it"
+    with scenarios {
+  listed = [
+    Number { scheme: :weighted731, digits: "0123" },
+    Number { scheme: :verhoeff, digits: "00000" },
+  ]
+
+  input = "weighted731 123\nweighted731 0123\nweighted731 0136\nverhoeff 0\nluhn 18\n"
+  with_tool(() => {
+    scenarios.write_file("other", list_of(listed))
+    expect run_command("check - -e other --width 5", input: input) == CommandResult {
+      exit_code: 1,
+      stdout: lines([
+        "line 1: weighted731 123: accepted",
+        "line 2: weighted731 0123: accepted by exception",
+        "line 3: weighted731 0136: accepted",
+        "line 4: verhoeff 00000 (from 0): refused",
+        "line 5: luhn 00018 (from 18): accepted",
       ]),
     }
   })
