@@ -2,15 +2,14 @@
 import ./entries { NumberLine }
 import ./mistakes { differ_by, is_one_slip }
 import ./numbers { Digits, Number, differ_only_by_zeros, same_without_zeros }
-import ./schemes
 
 part proofs/issuing
 
 // Why a new number can't be used.
 pub type Clash = taken | one_slip_from(Digits) | zeros_apart_from(Digits)
 
-// A body's line and its completed number, which is held back if it has a clash.
-pub data Decision { line_number: Int, number: Number, clash: Clash? }
+// A new number, which is held back if it has a clash.
+pub data Decision { line: NumberLine, clash: Clash? }
 
 spec fn is_beyond_a_slip(taken: [Number], number: Number) -> Bool {
   every other in taken { other != number and not is_one_slip(number, other) }
@@ -38,33 +37,24 @@ spec fn is_clash_with(taken: [Number], number: Number, clash: Clash?) -> Bool {
 }
 
 // The numbers that aren't held back, in order.
-pub spec fn cleared(decisions: [Decision]) -> List<Number> {
-  decisions.filter(decision => decision.clash is none).map(decision => decision.number)
+pub spec fn cleared(decisions: [Decision]) -> List<NumberLine> {
+  decisions.filter(decision => decision.clash is none).map(decision => decision.line)
 }
 
 spec fn taken_after(issued: [NumberLine], decisions: [Decision]) -> List<Number> {
-  issued.map(line => line.number) + cleared(decisions)
+  issued.map(line => line.number) + cleared(decisions).map(line => line.number)
 }
 
-// The number is valid, and is the body with one more digit.
-spec fn completes(decision: Decision, body: NumberLine) -> Bool {
-  number = decision.number
-  decision.line_number == body.line_number
-    and schemes.is_valid(number)
-    and number.scheme == body.number.scheme
-    and number.digits[..number.digits.size - 1] == body.number.digits
-}
-
-// Each body has one decision, in order, which goes by the issued numbers and those cleared before
-// it.
+// Each new number has one decision, in order, which goes by the issued numbers and those cleared
+// before it.
 pub spec fn are_decisions_on(
   decisions: [Decision],
-  bodies: [NumberLine],
+  new: [NumberLine],
   issued: [NumberLine],
 ) -> Bool {
-  decisions.size == bodies.size and every at, decision in decisions {
-    completes(decision, bodies[at])
-      and is_clash_with(taken_after(issued, decisions[..at]), decision.number, decision.clash)
+  decisions.size == new.size and every at, decision in decisions {
+    decision.line == new[at]
+      and is_clash_with(taken_after(issued, decisions[..at]), decision.line.number, decision.clash)
   }
 }
 
@@ -73,10 +63,10 @@ spec fn are_apart(a: Number, b: Number) -> Bool {
 }
 
 // No new number can be taken for an issued one or another new one, nor one of those for it.
-pub spec fn are_all_clear(new: [Number], issued: [NumberLine]) -> Bool {
-  every at, number in new {
-    (every line in issued { are_apart(number, line.number) })
-      and every earlier in 0..at { are_apart(number, new[earlier]) }
+pub spec fn are_all_clear(new: [NumberLine], issued: [NumberLine]) -> Bool {
+  every at, line in new {
+    (every other in issued { are_apart(line.number, other.number) })
+      and every earlier in 0..at { are_apart(line.number, new[earlier].number) }
   }
 }
 
@@ -143,9 +133,9 @@ fn clash_of(number: Number, taken: Taken) -> Clash? {
   :zeros_apart_from(shortest.digits)
 }
 
-// Completes each body in turn. A number that isn't held back is taken from then on.
-pub fn decide_all(bodies: [NumberLine], issued: [NumberLine]) -> List<Decision> {
-  claim are_decisions_on(result, bodies, issued)
+// Decides on each new number in turn. One that isn't held back is taken from then on.
+fn decide_all(new: [NumberLine], issued: [NumberLine]) -> List<Decision> {
+  claim are_decisions_on(result, new, issued)
   claim are_all_clear(cleared(result), issued)
 
   var taken = Taken {}, decisions = List<Decision>()
@@ -157,18 +147,18 @@ pub fn decide_all(bodies: [NumberLine], issued: [NumberLine]) -> List<Decision> 
     taken.add(line.number)
   }
 
-  for at, body in bodies {
-    invariant are_decisions_on(decisions, bodies[..at], issued)
+  for at, line in new {
+    invariant are_decisions_on(decisions, new[..at], issued)
     invariant are_all_clear(cleared(decisions), issued)
     invariant every number: Number {
       taken.numbers.has(number) == taken_after(issued, decisions).has(number)
     }
 
-    number = schemes.complete(body.number)
+    number = line.number
     clash = clash_of(number, taken)
-    decision = Decision { line_number: body.line_number, number, clash }
+    decision = Decision { line, clash }
     proof same_clash(taken.numbers.keys(), taken_after(issued, decisions), number, clash)
-    proof one_more_decision(decisions, decision, bodies, issued)
+    proof one_more_decision(decisions, decision, new, issued)
     proof stays_clear(decisions, decision, issued)
     if clash is none { taken.add(number) }
     decisions.push(decision)
@@ -177,24 +167,9 @@ pub fn decide_all(bodies: [NumberLine], issued: [NumberLine]) -> List<Decision> 
   decisions
 }
 
-// Returns a line for each number that isn't held back.
-pub fn listing_of(decisions: [Decision]) -> Text {
-  claim result
-    == cleared(decisions).flat_map(number => "{number.scheme.name} {number.digits}\n".bytes)
-
-  var listing = ""
-  for at, decision in decisions {
-    invariant listing
-      == cleared(decisions[..at]).flat_map(number => "{number.scheme.name} {number.digits}\n".bytes)
-
-    if decision.clash is none { listing.add("{decision.number}\n") }
-  }
-
-  listing
-}
-
 spec fn wording(decision: Decision) -> List<u8> {
-  start = "line {decision.line_number}: {decision.number.scheme.name} {decision.number.digits}"
+  number = decision.line.number
+  start = "line {decision.line.line_number}: {number.scheme.name} {number.digits}"
   match decision.clash {
     some(:one_slip_from(other)) => start + " is one slip from {other}"
     some(:zeros_apart_from(other)) => start + " differs only by leading zeros from {other}"
@@ -209,7 +184,7 @@ pub spec fn are_messages_for(messages: [Text], decisions: [Decision]) -> Bool {
     and every at, message in messages { message == wording(held_back[at]) }
 }
 
-pub fn messages_of(decisions: [Decision]) -> List<Text> {
+fn messages_of(decisions: [Decision]) -> List<Text> {
   claim are_messages_for(result, decisions)
 
   var messages = List<Text>()
@@ -223,8 +198,23 @@ pub fn messages_of(decisions: [Decision]) -> List<Text> {
       :zeros_apart_from(other) => "differs only by leading zeros from {other}"
     }
 
-    messages.push("line {decision.line_number}: {decision.number} {reason}")
+    messages.push("line {decision.line.line_number}: {decision.line.number} {reason}")
   }
 
   messages
+}
+
+// Removes each new number that has a clash, and returns a message for each one that it removed.
+pub fn hold_back(edit new: List<NumberLine>, issued: [NumberLine]) -> List<Text> {
+  claim any decisions: List<Decision> {
+    are_decisions_on(decisions, old new, issued)
+      and new == cleared(decisions)
+      and are_messages_for(result, decisions)
+  }
+
+  claim are_all_clear(new, issued)
+
+  decisions = decide_all(new, issued)
+  new = decisions.filter(decision => decision.clash is none).map(decision => decision.line)
+  messages_of(decisions)
 }

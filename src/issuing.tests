@@ -1,10 +1,10 @@
+import ./completion
 import ./entries
 
 fn clashes(bodies: Str, issued: Str) -> List<Clash?> {
-  decide_all(
-    entries.numbers_of(entries.parse_all(bodies)),
-    entries.numbers_of(entries.parse_all(issued)),
-  ).map(decision => decision.clash)
+  var new = entries.numbers_of(entries.parse_all(bodies))
+  completion.complete_all(edit new)
+  decide_all(new, entries.numbers_of(entries.parse_all(issued))).map(decision => decision.clash)
 }
 
 test "an issued number is taken, whether or not anything accepts it" {

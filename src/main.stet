@@ -5,6 +5,7 @@ import system
 import unix { Stderr, Terminal }
 import ./checking
 import ./comparison
+import ./completion { are_completions_of, listing }
 import ./counting { Length, Tally }
 import ./entries { BadLine, Entry, NumberLine }
 import ./exceptions { Exceptions }
@@ -89,6 +90,24 @@ fn read_numbers(file: cli.FileOrDash, source: Source) -> List<NumberLine> {
   entries.numbers_of(all) catch e { fail Failure.not_numbers(source, e.line_numbers) }
 }
 
+// Unlike `read_numbers`, this stops at the first line that isn't a number, and names only that.
+fn read_bodies(file: cli.FileOrDash) -> List<NumberLine> {
+  claim if succeeds { are_numbers_in(file, result) }
+  claim if fails :not_numbers(source, named) { source is :operand and named.size == 1 }
+
+  all = read_entries(file)
+  spec were_read = all
+  var bodies = List<NumberLine>()
+  for at, entry in take all {
+    invariant entries.are_numbers_of(bodies, were_read[..at])
+
+    number = entry.number() else fail Failure.not_numbers(:operand, [entry.line_number])
+    bodies.push(NumberLine { line_number: entry.line_number, number })
+  }
+
+  bodies
+}
+
 // Returns a path that leads to the file or stream, to tell whether two are the same.
 fn path_to(file: cli.FileOrDash) -> Path {
   path = file.path() else return "/dev/stdin"
@@ -171,49 +190,31 @@ fn check(file: cli.FileOrDash, list_file: cli.File?, width: Width?) -> u8 {
   if outcome.has_refusals { 1 } else { 0 }
 }
 
-fn complete(file: cli.FileOrDash) -> u8 {
-  claim if succeeds { did_complete(file) and result == 0 }
-
-  bodies = read_entries(file)
-  var output = ""
-  spec var numbers = List<Number>()
-  for at, entry in bodies {
-    invariant are_completions_of(bodies[..at], numbers) and output == listing(numbers)
-
-    body = entry.number() else fail Failure.not_numbers(:operand, [entry.line_number])
-    number = schemes.complete(body)
-    spec numbers = numbers + [number]
-    output.add("{number}\n")
+fn complete(options: CompleteOptions) -> u8 {
+  claim if succeeds { did_complete(options, result) }
+  claim if fails :not_numbers(:issued_option, named) {
+    options.issued is some(file) and did_refuse_to_list(file, named)
   }
 
-  print(output)
-  0
-}
-
-fn complete_clear_of(file: cli.FileOrDash, issued_file: cli.FileOrDash) -> u8 {
-  claim if succeeds { did_complete_clear_of(file, issued_file, result) }
-  claim if fails :not_numbers(:issued_option, named) { did_refuse_to_list(issued_file, named) }
   claim report_held_back.calls.size == Int(succeeds or report_held_back failed _)
   claim if Stderr.write returned :failed(_) { fails :write_failed(_) }
 
-  if are_one_source(file, issued_file) {
+  if options.issued is some(file) and are_one_source(options.bodies, file) {
     fail Failure.bad_input("BODIES and --issued can't be the same file or stream")
   }
 
-  issued = read_numbers(issued_file, :issued_option)
-  bodies = read_numbers(file, :operand) catch :not_numbers(source, line_numbers) {
-    // As it does without --issued, it names only the first.
-    fail Failure.not_numbers(source, line_numbers.first_items(1))
-  }
-
-  decisions = issuing.decide_all(bodies, issued)
-  print(issuing.listing_of(decisions))
-  messages = issuing.messages_of(decisions)
+  issued = if options.issued is some(file) { read_numbers(file, :issued_option) } else { none }
+  var new = read_bodies(options.bodies)
+  spec bodies = new
+  completion.complete_all(edit new)
+  spec completed = new
+  messages = if issued is some(in_use) { issuing.hold_back(edit new, in_use) } else { [] }
+  print(completion.listing_of(new))
   report_held_back(messages)
   exit_code: u8 = if messages.is_empty() { 0 } else { 1 }
-  prove are_numbers_in(file, bodies)
-  prove io.printed() == listing(issuing.cleared(decisions))
-  prove were_reported(decisions, exit_code)
+  prove are_numbers_in(options.bodies, bodies)
+  prove io.printed() == listing(new)
+  prove if options.issued is some(file) { did_hold_back(completed, file, exit_code) }
   exit_code
 }
 
@@ -261,11 +262,7 @@ fn run(command: Command) -> u8 {
     :compare(issued) => compare(issued)
     :exceptions(issued) => list_exceptions(issued)
     :check(numbers, options) => check(numbers, options.exceptions, options.width)
-    :complete(options) => if options.issued is some(issued) {
-      complete_clear_of(options.bodies, issued)
-    } else {
-      complete(options.bodies)
-    }
+    :complete(options) => complete(options)
     :mistakes(options) => count_mistakes(options)
     :slips(issued, options) => list_slips(issued, options.exceptions)
   }

@@ -81,29 +81,6 @@ spec fn did_check(
   }
 }
 
-// Each number is valid, and is its entry's cleaned body with one more digit.
-spec fn are_completions_of(bodies: [Entry], numbers: [Number]) -> Bool {
-  numbers.size == bodies.size and every at, number in numbers {
-    schemes.is_valid(number)
-      and number.scheme == bodies[at].scheme
-      and any Legacy.clean(typed) returned some(body) {
-        typed == bodies[at].typed and number.digits[..number.digits.size - 1] == body
-      }
-  }
-}
-
-spec fn listing(numbers: [Number]) -> List<u8> {
-  numbers.flat_map(number => "{number.scheme.name} {number.digits}\n".bytes)
-}
-
-spec fn did_complete(file: cli.FileOrDash) -> Bool {
-  any bodies: List<Entry> {
-    were_read_from(file, bodies) and any numbers: List<Number> {
-      are_completions_of(bodies, numbers) and io.printed() == listing(numbers)
-    }
-  }
-}
-
 // Each body is either printed or named, and the exit code says whether any is named.
 spec fn were_reported(decisions: [Decision], exit_code: u8) -> Bool {
   io.printed() == listing(issuing.cleared(decisions))
@@ -113,18 +90,26 @@ spec fn were_reported(decisions: [Decision], exit_code: u8) -> Bool {
     and exit_code == Int(decisions.any(decision => decision.clash is not none))
 }
 
-spec fn did_complete_clear_of(
-  file: cli.FileOrDash,
-  issued_file: cli.FileOrDash,
-  exit_code: u8,
-) -> Bool {
+spec fn did_hold_back(new: [NumberLine], issued_file: cli.FileOrDash, exit_code: u8) -> Bool {
   any issued: List<NumberLine> {
-    are_numbers_in(issued_file, issued) and any bodies: List<NumberLine> {
-      are_numbers_in(file, bodies) and any decisions: List<Decision> {
-        issuing.are_decisions_on(decisions, bodies, issued)
-          and issuing.are_all_clear(issuing.cleared(decisions), issued)
-          and were_reported(decisions, exit_code)
-      }
+    are_numbers_in(issued_file, issued) and any decisions: List<Decision> {
+      issuing.are_decisions_on(decisions, new, issued)
+        and issuing.are_all_clear(issuing.cleared(decisions), issued)
+        and were_reported(decisions, exit_code)
+    }
+  }
+}
+
+// Every body is completed, and without --issued every number is printed.
+spec fn did_complete(options: CompleteOptions, exit_code: u8) -> Bool {
+  any bodies: List<NumberLine> {
+    are_numbers_in(options.bodies, bodies) and any new: List<NumberLine> {
+      are_completions_of(bodies, new)
+        and if options.issued is some(issued_file) {
+          did_hold_back(new, issued_file, exit_code)
+        } else {
+          io.printed() == listing(new) and exit_code == 0
+        }
     }
   }
 }
@@ -160,11 +145,7 @@ spec fn was_carried_out(command: Command, exit_code: u8) -> Bool {
     :compare(file) => did_compare(file, exit_code)
     :check(file, options) => did_check(file, options.exceptions, options.width, exit_code)
     :exceptions(file) => did_list_exceptions(file) and exit_code == 0
-    :complete(options) => if options.issued is some(issued) {
-      did_complete_clear_of(options.bodies, issued, exit_code)
-    } else {
-      did_complete(options.bodies) and exit_code == 0
-    }
+    :complete(options) => did_complete(options, exit_code)
     :mistakes(options) => did_count_mistakes(options) and exit_code == 0
     :slips(file, options) => did_list_slips(file, options.exceptions, exit_code)
   }

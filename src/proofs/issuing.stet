@@ -11,25 +11,25 @@ proof fn same_clash(first: [Number], second: [Number], number: Number, clash: Cl
 proof fn one_more_decision(
   done: [Decision],
   next: Decision,
-  bodies: [NumberLine],
+  new: [NumberLine],
   issued: [NumberLine],
 ) {
-  require done.size < bodies.size, are_decisions_on(done, bodies[..done.size], issued)
-  require completes(next, bodies[done.size])
-  require is_clash_with(taken_after(issued, done), next.number, next.clash)
-  claim are_decisions_on(done + [next], bodies[..done.size + 1], issued)
+  require done.size < new.size, are_decisions_on(done, new[..done.size], issued)
+  require next.line == new[done.size]
+  require is_clash_with(taken_after(issued, done), next.line.number, next.clash)
+  claim are_decisions_on(done + [next], new[..done.size + 1], issued)
 }
 
 proof fn stays_clear(done: [Decision], next: Decision, issued: [NumberLine]) {
   require are_all_clear(cleared(done), issued)
-  require is_clash_with(taken_after(issued, done), next.number, next.clash)
+  require is_clash_with(taken_after(issued, done), next.line.number, next.clash)
   claim are_all_clear(cleared(done + [next]), issued)
 
   if next.clash is none {
-    prove every other in taken_after(issued, done) { are_apart(next.number, other) } by {
-      mistakes.slip_reverses(next.number, other)
+    prove every other in taken_after(issued, done) { are_apart(next.line.number, other) } by {
+      mistakes.slip_reverses(next.line.number, other)
     }
 
-    prove every other in cleared(done) { are_apart(next.number, other) }
+    prove every other in cleared(done) { are_apart(next.line.number, other.number) }
   }
 }
