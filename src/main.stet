@@ -1,7 +1,6 @@
 // The command line: reads the files, runs a command and chooses the exit code.
 import cli
 import io
-import system
 import unix { Stderr, Terminal }
 import ./checking
 import ./comparison
@@ -9,10 +8,12 @@ import ./completion { are_completions_of, listing }
 import ./counting { Length, Tally }
 import ./entries { BadLine, Entry, NumberLine }
 import ./exceptions { Exceptions }
+import ./failures { Failure, Source }
 import ./issuing { Decision }
 import ./legacy { Legacy }
 import ./mistakes { Kind }
 import ./numbers { Number, Scheme }
+import ./output { print, report_held_back }
 import ./padding { Width }
 import ./schemes
 import ./slip_report
@@ -57,15 +58,6 @@ CheckOptions is cli.Cli { exceptions as "-e --exceptions LIST", width as "--widt
 CompleteOptions is cli.Cli { bodies as "BODIES", issued as "--issued ISSUED" }
 MistakesOptions is cli.Cli { scheme as "SCHEME", length as "LENGTH" }
 SlipsOptions is cli.Cli { exceptions as "-e --exceptions LIST" }
-
-// Which of a command's files a line is in, and what a message calls it.
-table Source    | line: Str {
-  operand       | "line"
-  issued_option | "issued line"
-}
-
-// The ways that a run can fail. Each one holds the message for the user, or the lines to mend.
-type Failure = bad_input(Text) | not_numbers(Source, line_numbers: List<Int>) | write_failed(Text)
 
 // Reads the whole file first, so that a bad line can't leave half a result behind.
 fn read_entries(file: cli.FileOrDash, source: Source = :operand) -> List<Entry> {
@@ -131,15 +123,6 @@ fn read_exceptions(file: cli.File?) -> Exceptions {
   source = io.read(named.path()) catch e { fail Failure.bad_input("{e}") }
   Exceptions.from_json(source) catch e {
     fail Failure.bad_input("{named} isn't an exception list: {e}")
-  }
-}
-
-fn print(text: Str) {
-  claim if succeeds { io.printed() == text }
-  claim succeeds or fails :write_failed(_)
-
-  io.with_stdout(add => add(text)) catch e {
-    fail Failure.write_failed("the output is incomplete: {e}")
   }
 }
 
@@ -268,45 +251,6 @@ fn run(command: Command) -> u8 {
   }
 }
 
-fn report_error(exit_code: u8, message: Str) -> u8 {
-  io.report(exit_code, "changeover: {system.unquoted_line(message)}")
-}
-
-// This doesn't use report_error, which would cut a long number short, or io.print_error, which
-// would ignore a write that fails.
-fn report_held_back(messages: [Text]) {
-  // Each message is written once, in order, and there's no other.
-  claim if succeeds { Stderr.write.calls.size == messages.size }
-  claim before Stderr.write(bytes) {
-    messages.get(Stderr.write.calls.size) is some(next) and bytes == "changeover: {next}\n"
-  }
-
-  claim fails == (Stderr.write returned :failed(_))
-  claim succeeds or fails :write_failed(_)
-
-  for message in messages {
-    if Stderr.write("changeover: {message}\n") is :failed(reason) {
-      fail Failure.write_failed("a body that was held back couldn't be named: {reason}")
-    }
-  }
-}
-
-fn report_not_numbers(source: Source, line_numbers: [Int]) -> u8 {
-  // Each line has one message, in order, and there's no other.
-  claim report_error.calls.size == line_numbers.size
-  claim before report_error(_, message) {
-    line_numbers.get(report_error.calls.size) is some(next)
-      and message
-        == (if source is :operand { "" } else { "issued " }) + "line {next}: it isn't a number"
-  }
-
-  for line_number in line_numbers {
-    _ = report_error(2, "{source.line} {line_number}: it isn't a number")
-  }
-
-  2
-}
-
 fn main() -> u8 {
   // The exit codes 0 and 1 come from running the command on the command line, once.
   claim if result <= 1 {
@@ -319,10 +263,10 @@ fn main() -> u8 {
   claim run.calls.size <= 1
 
   // The lines that aren't numbers are reported once, as they were found.
-  claim report_not_numbers.calls.size <= 1
+  claim failures.report_not_numbers.calls.size <= 1
   claim after run(_) failed failure {
     if failure is :not_numbers(source, named) {
-      result == 2 and report_not_numbers(source, named) called
+      result == 2 and failures.report_not_numbers(source, named) called
     }
   }
 
@@ -336,9 +280,9 @@ fn main() -> u8 {
   command = cli.read<Command>("changeover", reject_repeats: true) catch e { return cli.report(e) }
   run(command) catch failure {
     match failure {
-      :bad_input(message) => report_error(2, message)
-      :not_numbers(source, line_numbers) => report_not_numbers(source, line_numbers)
-      :write_failed(message) => report_error(3, message)
+      :bad_input(message) => failures.report_error(2, message)
+      :not_numbers(source, line_numbers) => failures.report_not_numbers(source, line_numbers)
+      :write_failed(message) => failures.report_error(3, message)
     }
   }
 }
