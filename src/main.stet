@@ -6,9 +6,10 @@ import ./checking
 import ./comparison
 import ./completion { are_completions_of, listing }
 import ./counting { Length, Tally }
-import ./entries { BadLine, Entry, NumberLine }
+import ./entries { Entry, NumberLine }
 import ./exceptions { Exceptions }
-import ./failures { Failure, Source }
+import ./failures { Failure }
+import ./inputs { are_numbers_in, did_stop_at_non_numbers, is_list_in, were_read_from }
 import ./issuing { Decision }
 import ./legacy { Legacy }
 import ./mistakes { Kind }
@@ -59,47 +60,6 @@ CompleteOptions is cli.Cli { bodies as "BODIES", issued as "--issued ISSUED" }
 MistakesOptions is cli.Cli { scheme as "SCHEME", length as "LENGTH" }
 SlipsOptions is cli.Cli { exceptions as "-e --exceptions LIST" }
 
-// Reads the whole file first, so that a bad line can't leave half a result behind.
-fn read_entries(file: cli.FileOrDash, source: Source = :operand) -> List<Entry> {
-  claim if succeeds { were_read_from(file, result) }
-  claim succeeds or fails :bad_input(_)
-
-  entries.parse_all(io.reader_or_stdin(file.path()).read_all()) catch e {
-    fail Failure.bad_input(match e {
-      BadLine(bad) => "{source.line} {bad.line_number}: {bad.problem.message}"
-      io.Error(reason) => "{reason}"
-    })
-  }
-}
-
-fn read_numbers(file: cli.FileOrDash, source: Source) -> List<NumberLine> {
-  claim if succeeds { are_numbers_in(file, result) }
-  claim if fails :not_numbers(named_source, named) {
-    named_source == source and did_refuse_to_list(file, named)
-  }
-
-  all = read_entries(file, source)
-  entries.numbers_of(all) catch e { fail Failure.not_numbers(source, e.line_numbers) }
-}
-
-// Unlike `read_numbers`, this stops at the first line that isn't a number, and names only that.
-fn read_bodies(file: cli.FileOrDash) -> List<NumberLine> {
-  claim if succeeds { are_numbers_in(file, result) }
-  claim if fails :not_numbers(source, named) { source is :operand and named.size == 1 }
-
-  all = read_entries(file)
-  spec were_read = all
-  var bodies = List<NumberLine>()
-  for at, entry in take all {
-    invariant entries.are_numbers_of(bodies, were_read[..at])
-
-    number = entry.number() else fail Failure.not_numbers(:operand, [entry.line_number])
-    bodies.push(NumberLine { line_number: entry.line_number, number })
-  }
-
-  bodies
-}
-
 // Returns a path that leads to the file or stream, to tell whether two are the same.
 fn path_to(file: cli.FileOrDash) -> Path {
   path = file.path() else return "/dev/stdin"
@@ -116,20 +76,10 @@ fn are_one_source(first: cli.FileOrDash, second: cli.FileOrDash) -> Bool {
   io.is_same_file(path_to(first), path_to(second)) catch _ { false }
 }
 
-fn read_exceptions(file: cli.File?) -> Exceptions {
-  claim if succeeds { is_list_in(file, result) }
-
-  named = file else return Exceptions.empty()
-  source = io.read(named.path()) catch e { fail Failure.bad_input("{e}") }
-  Exceptions.from_json(source) catch e {
-    fail Failure.bad_input("{named} isn't an exception list: {e}")
-  }
-}
-
 fn compare(file: cli.FileOrDash) -> u8 {
   claim if succeeds { did_compare(file, result) }
 
-  outcome = comparison.compare(read_entries(file))
+  outcome = comparison.compare(inputs.read_entries(file))
   print(outcome.report)
   if outcome.has_differences { 1 } else { 0 }
 }
@@ -137,13 +87,13 @@ fn compare(file: cli.FileOrDash) -> u8 {
 fn list_exceptions(file: cli.FileOrDash) -> u8 {
   claim if succeeds { did_list_exceptions(file) and result == 0 }
   claim if fails :not_numbers(source, named) {
-    source is :operand and did_refuse_to_list(file, named)
+    source is :operand and did_stop_at_non_numbers(file, named)
   }
 
   claim if Legacy.clean returned none { fails :not_numbers(_, _) }
   claim succeeds or fails :write_failed(_) or io.printed() == ""
 
-  issued = read_entries(file)
+  issued = inputs.read_entries(file)
   if issued.is_empty() { fail Failure.bad_input("the file has no numbers") }
 
   accepted = entries.accepted_by_old_module(issued) catch e {
@@ -167,8 +117,8 @@ fn check(file: cli.FileOrDash, list_file: cli.File?, width: Width?) -> u8 {
   claim if succeeds { did_check(file, list_file, width, result) }
   claim Legacy.accepts never called
 
-  numbers = read_entries(file)
-  outcome = checking.check_all(numbers, read_exceptions(list_file), width)
+  numbers = inputs.read_entries(file)
+  outcome = checking.check_all(numbers, inputs.read_exceptions(list_file), width)
   print(outcome.report)
   if outcome.has_refusals { 1 } else { 0 }
 }
@@ -176,7 +126,7 @@ fn check(file: cli.FileOrDash, list_file: cli.File?, width: Width?) -> u8 {
 fn complete(options: CompleteOptions) -> u8 {
   claim if succeeds { did_complete(options, result) }
   claim if fails :not_numbers(:issued_option, named) {
-    options.issued is some(file) and did_refuse_to_list(file, named)
+    options.issued is some(file) and did_stop_at_non_numbers(file, named)
   }
 
   claim report_held_back.calls.size == Int(succeeds or report_held_back failed _)
@@ -186,8 +136,13 @@ fn complete(options: CompleteOptions) -> u8 {
     fail Failure.bad_input("BODIES and --issued can't be the same file or stream")
   }
 
-  issued = if options.issued is some(file) { read_numbers(file, :issued_option) } else { none }
-  var new = read_bodies(options.bodies)
+  issued = if options.issued is some(file) {
+    inputs.read_numbers(file, :issued_option)
+  } else {
+    none
+  }
+
+  var new = inputs.read_bodies(options.bodies)
   spec bodies = new
   completion.complete_all(edit new)
   spec completed = new
@@ -211,14 +166,14 @@ fn count_mistakes(options: MistakesOptions) -> u8 {
 fn list_slips(file: cli.FileOrDash, list_file: cli.File?) -> u8 {
   claim if succeeds { did_list_slips(file, list_file, result) }
   claim if fails :not_numbers(source, named) {
-    source is :operand and did_refuse_to_list(file, named)
+    source is :operand and did_stop_at_non_numbers(file, named)
   }
 
   claim if Legacy.clean returned none { fails :not_numbers(_, _) }
   claim Legacy.accepts never called
 
-  issued = read_numbers(file, :operand)
-  list = read_exceptions(list_file)
+  issued = inputs.read_numbers(file, :operand)
+  list = inputs.read_exceptions(list_file)
   findings = slips.find_all(issued, list)
   print(slip_report.text_of(findings))
   exit_code: u8 = if findings.any(finding => finding.is_harmful()) { 1 } else { 0 }
@@ -231,7 +186,7 @@ fn run(command: Command) -> u8 {
   claim if succeeds { was_carried_out(command, result) }
   claim if fails { had_cause_to_fail(command) }
   claim if command is :exceptions(file) | :slips(file, _) and fails :not_numbers(source, named) {
-    source is :operand and did_refuse_to_list(file, named)
+    source is :operand and did_stop_at_non_numbers(file, named)
   }
 
   claim if command is :exceptions(_) | :slips(_, _) and Legacy.clean returned none {

@@ -1,31 +1,6 @@
 // What each command promises, from the files that it's given to its output and its exit code.
 part of main
 
-// The entries are those of all that was read from this file, or from standard input for "-".
-spec fn were_read_from(file: cli.FileOrDash, all: [Entry]) -> Bool {
-  any io.reader_or_stdin(path) returned opened {
-    path == file.path() and any io.Reader.read_all(input) returned contents {
-      identical(input, opened) and entries.are_entries_of(all, contents)
-    }
-  }
-}
-
-// Every entry of the file is a number, and these are those numbers.
-spec fn are_numbers_in(file: cli.FileOrDash, lines: [NumberLine]) -> Bool {
-  any all: List<Entry> {
-    were_read_from(file, all) and entries.are_numbers_of(lines, all)
-  }
-}
-
-// With no file, there are no exceptions.
-spec fn is_list_in(file: cli.File?, list: Exceptions) -> Bool {
-  if file is some(named) {
-    any io.read(path, _) returned source { path == named.path() and list.is_saved_as(source) }
-  } else {
-    list.exceptions.is_empty()
-  }
-}
-
 spec fn did_compare(file: cli.FileOrDash, exit_code: u8) -> Bool {
   exit_code <= 1 and io.printed() is some(printed) and any issued: List<Entry> {
     were_read_from(file, issued) and comparison.is_comparison_of(issued, printed, exit_code == 1)
@@ -57,13 +32,6 @@ spec fn did_list_exceptions(file: cli.FileOrDash) -> Bool {
       and any list: Exceptions {
         list.is_saved_as(printed) and covers(list, issued) and has_nothing_extra(list, issued)
       }
-  }
-}
-
-// No list is printed, and these are just the lines of the file that aren't numbers.
-spec fn did_refuse_to_list(file: cli.FileOrDash, line_numbers: [Int]) -> Bool {
-  io.printed() == "" and any issued: List<Entry> {
-    were_read_from(file, issued) and entries.are_not_numbers(line_numbers, issued)
   }
 }
 
