@@ -137,9 +137,13 @@ pub spec fn was_refused(entry: Entry) -> Bool {
   Legacy.accepts(entry.scheme, entry.typed) returned false
 }
 
+spec fn was_accepted(entry: Entry) -> Bool {
+  Legacy.accepts(entry.scheme, entry.typed) returned true
+}
+
 pub spec fn was_accepted_as(entry: Entry, number: Number) -> Bool {
   number.scheme == entry.scheme
-    and Legacy.accepts(entry.scheme, entry.typed) returned true
+    and was_accepted(entry)
     and any Legacy.clean(typed) returned some(digits) {
       typed == entry.typed and digits == number.digits
     }
@@ -196,37 +200,27 @@ pub fn numbers_of(entries: [Entry]) -> List<NumberLine> {
   lines
 }
 
-// Returns the numbers that the old module accepts, as it cleans them. It fails as `numbers_of`
-// does.
-pub fn accepted_by_old_module(issued: [Entry]) -> List<Number> {
-  claim if succeeds {
-    every entry in issued { was_read_as_number(entry) }
-  }
+// Returns the numbers that the old module accepts. `lines` has each entry's number, after cleaning.
+pub fn accepted_by_old_module(issued: [Entry], lines: [NumberLine]) -> List<Number> {
+  require lines.size == issued.size
 
   // It asks about every entry, and returns just the numbers for which the answer was yes.
-  claim if succeeds {
-    every entry in issued {
-      was_refused(entry) or any number in result { was_accepted_as(entry, number) }
-    }
+  claim every at, entry in issued {
+    was_refused(entry) or (was_accepted(entry) and result.has(lines[at].number))
   }
 
-  claim if succeeds {
-    every number in result {
-      any entry in issued { was_accepted_as(entry, number) }
-    }
+  claim every number in result {
+    any at, entry in issued { was_accepted(entry) and number == lines[at].number }
   }
-
-  claim fails == (Legacy.clean returned none)
-  claim if fails NotNumbers { line_numbers: named } { are_not_numbers(named, issued) }
 
   var accepted = List<Number>()
-  for at, line in numbers_of(issued) {
+  for at, entry in issued {
     // No entry so far has been passed over.
-    invariant every done in issued[..at] {
-      was_refused(done) or any number in accepted { was_accepted_as(done, number) }
+    invariant every i, done in issued[..at] {
+      was_refused(done) or (was_accepted(done) and accepted.has(lines[i].number))
     }
 
-    if issued[at].passes_old_module() { accepted.push(line.number) }
+    if entry.passes_old_module() { accepted.push(lines[at].number) }
   }
 
   accepted

@@ -23,10 +23,14 @@ expect numbers_of(parse_all("luhn O0-l9\n\nmod11 7")) == [
 
 expect numbers_of(parse_all("luhn x\nluhn 18\nluhn")) fails NotNumbers { line_numbers: [1, 3] }
 
-expect accepted_by_old_module([entry(:luhn, "0019"), entry(:luhn, " O0-l8"), entry(:luhn, "0")])
+fn accepted_among(issued: [Entry]) -> List<Number> {
+  accepted_by_old_module(issued, numbers_of(issued))
+}
+
+expect accepted_among([entry(:luhn, "0019"), entry(:luhn, " O0-l8"), entry(:luhn, "0")])
   == [Number { scheme: :luhn, digits: "0018" }]
 
-expect accepted_by_old_module([entry(:luhn, "0018"), entry(:luhn, "x18")]) fails NotNumbers {
+expect accepted_among([entry(:luhn, "0018"), entry(:luhn, "x18")]) fails NotNumbers {
   line_numbers: [7],
 }
 

@@ -4,6 +4,7 @@ import io
 import ./entries { BadLine, Entry, NumberLine }
 import ./exceptions { Exceptions }
 import ./failures { Failure, Source }
+import ./legacy { Legacy }
 
 // The entries are those of all that was read from this file, or from standard input for "-".
 pub spec fn were_read_from(file: cli.FileOrDash, all: [Entry]) -> Bool {
@@ -50,14 +51,25 @@ pub fn read_entries(file: cli.FileOrDash, source: Source = :operand) -> List<Ent
   }
 }
 
+// Cleans the entries of a file, or fails with every line that isn't a number.
+pub fn numbers_in(all: [Entry], source: Source) -> List<NumberLine> {
+  claim if succeeds { entries.are_numbers_of(result, all) }
+  claim fails == (Legacy.clean returned none)
+  claim if fails { fails :not_numbers(_, _) }
+  claim if fails :not_numbers(named_source, named) {
+    named_source == source and entries.are_not_numbers(named, all)
+  }
+
+  entries.numbers_of(all) catch e { fail Failure.not_numbers(source, e.line_numbers) }
+}
+
 pub fn read_numbers(file: cli.FileOrDash, source: Source) -> List<NumberLine> {
   claim if succeeds { are_numbers_in(file, result) }
   claim if fails :not_numbers(named_source, named) {
     named_source == source and did_stop_at_non_numbers(file, named)
   }
 
-  all = read_entries(file, source)
-  entries.numbers_of(all) catch e { fail Failure.not_numbers(source, e.line_numbers) }
+  numbers_in(read_entries(file, source), source)
 }
 
 // Unlike `read_numbers`, this stops at the first line that isn't a number, and names only that.

@@ -96,10 +96,8 @@ fn list_exceptions(file: cli.FileOrDash) -> u8 {
   issued = inputs.read_entries(file)
   if issued.is_empty() { fail Failure.bad_input("the file has no numbers") }
 
-  accepted = entries.accepted_by_old_module(issued) catch e {
-    fail Failure.not_numbers(:operand, e.line_numbers)
-  }
-
+  accepted = entries.accepted_by_old_module(issued, inputs.numbers_in(issued, :operand))
+  prove every entry in issued { entries.was_read_as_number(entry) }
   list = Exceptions.needed_for(accepted)
   prove covers(list, issued) and has_nothing_extra(list, issued)
   print(list.to_json())
@@ -110,6 +108,10 @@ fn list_exceptions(file: cli.FileOrDash) -> u8 {
   ]
 
   io.print_error(summary.join(", "))
+  prove were_read_from(file, issued)
+  prove io.printed() is some(printed) and list.is_saved_as(printed)
+  prove covers(list, issued)
+  prove has_nothing_extra(list, issued)
   0
 }
 
