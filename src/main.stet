@@ -1,11 +1,12 @@
 // The command line: reads the files, runs a command and chooses the exit code.
 import cli
 import io
-import unix { Stderr, Terminal }
+import unix { Stderr }
 import ./checking
+import ./command_line { Command, CompleteOptions, MistakesOptions }
 import ./comparison
 import ./completion { are_completions_of, listing }
-import ./counting { Length, Tally }
+import ./counting { Tally }
 import ./entries { Entry, NumberLine }
 import ./exceptions { Exceptions }
 import ./failures { Failure }
@@ -22,59 +23,6 @@ import ./slips { Finding }
 import ./tally_report
 
 part promises
-
-// Replaces the old check digit module with tables. Each line of a file of numbers is a scheme
-// (luhn, mod11, weighted731 or verhoeff) and then a number. For standard input, name the file "-".
-type Command =
-  | compare(issued: cli.FileOrDash)               // list the numbers on which old and new disagree
-  | exceptions(issued: cli.FileOrDash)            // print the exception list for the issued numbers
-  | check(numbers: cli.FileOrDash, CheckOptions)  // accept or refuse each number
-  | complete(CompleteOptions)                     // add a check digit to each new number
-  | mistakes(MistakesOptions)                     // count the typing mistakes that a scheme misses
-  | slips(issued: cli.FileOrDash, SlipsOptions)   // list the slips in issued numbers that pass
-
-data CheckOptions {
-  exceptions: cli.File?,  // a list from the exceptions command
-  width: Width?,          // put zeros in front of each number that has fewer than N digits
-}
-
-data CompleteOptions {
-  bodies: cli.FileOrDash,
-  issued: cli.FileOrDash?,  // hold back each number that could be taken for one of these
-}
-  where not (issued is some(file) and file.text() == "-" and bodies.text() == "-"),
-    "BODIES and --issued can't both be standard input"
-
-data MistakesOptions {
-  scheme: Scheme,
-  length: Length,  // how many digits a number has, with its check digit
-}
-
-data SlipsOptions {
-  exceptions: cli.File?,  // a list from the exceptions command
-}
-
-Command is cli.Cli
-CheckOptions is cli.Cli { exceptions as "-e --exceptions LIST", width as "--width N" }
-CompleteOptions is cli.Cli { bodies as "BODIES", issued as "--issued ISSUED" }
-MistakesOptions is cli.Cli { scheme as "SCHEME", length as "LENGTH" }
-SlipsOptions is cli.Cli { exceptions as "-e --exceptions LIST" }
-
-// Returns a path that leads to the file or stream, to tell whether two are the same.
-fn path_to(file: cli.FileOrDash) -> Path {
-  path = file.path() else return "/dev/stdin"
-
-  // /dev/tty stands for the terminal, but it's a device of its own, and not a link.
-  if not Terminal.is_terminal(:input) { return path }
-  is_terminal = (io.real_path(path) == "/dev/tty") catch _ { false }
-  if is_terminal { "/dev/stdin" } else { path }
-}
-
-// This opens neither, since a named pipe would wait for its writer.
-fn are_one_source(first: cli.FileOrDash, second: cli.FileOrDash) -> Bool {
-  // A name that can't be looked up can't be read either, and that's reported in its turn.
-  io.is_same_file(path_to(first), path_to(second)) catch _ { false }
-}
 
 fn compare(file: cli.FileOrDash) -> u8 {
   claim if succeeds { did_compare(file, result) }
@@ -134,10 +82,7 @@ fn complete(options: CompleteOptions) -> u8 {
   claim report_held_back.calls.size == Int(succeeds or report_held_back failed _)
   claim if Stderr.write returned :failed(_) { fails :write_failed(_) }
 
-  if options.issued is some(file) and are_one_source(options.bodies, file) {
-    fail Failure.bad_input("BODIES and --issued can't be the same file or stream")
-  }
-
+  options.refuse_one_stream()
   issued = if options.issued is some(file) {
     inputs.read_numbers(file, :issued_option)
   } else {
