@@ -1,5 +1,6 @@
 // The commands and their options. The comments on `Command` and on the fields are the help text.
 import cli
+import io
 import ./counting { Length }
 import ./failures { Failure }
 import ./numbers { Scheme }
@@ -32,6 +33,8 @@ pub data CompleteOptions {
 // One input can't be both of `complete`'s files. The `where` above sees only how they're spelled,
 // and has a message of its own. This asks the system where they lead.
 pub fn CompleteOptions.refuse_one_stream(self) {
+  claim if fails { fails :bad_input(_) and io.is_same_file returned true }
+
   if @issued is some(file) and streams.are_same(@bodies, file) {
     fail Failure.bad_input("BODIES and --issued can't be the same file or stream")
   }

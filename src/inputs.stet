@@ -38,6 +38,11 @@ pub spec fn did_stop_at_non_numbers(file: cli.FileOrDash, line_numbers: [Int]) -
   }
 }
 
+// A file couldn't be opened or read, or has a line that can't be an entry.
+pub spec fn was_unreadable() -> Bool {
+  io.reader_or_stdin failed _ or io.Reader.read_all failed _ or entries.parse_all failed _
+}
+
 // Reads the whole file first, so that a bad line can't leave half a result behind.
 pub fn read_entries(file: cli.FileOrDash, source: Source = :operand) -> List<Entry> {
   claim if succeeds { were_read_from(file, result) }
@@ -69,6 +74,8 @@ pub fn read_numbers(file: cli.FileOrDash, source: Source) -> List<NumberLine> {
     named_source == source and did_stop_at_non_numbers(file, named)
   }
 
+  claim if fails { was_unreadable() or Legacy.clean returned none }
+
   numbers_in(read_entries(file, source), source)
 }
 
@@ -76,6 +83,7 @@ pub fn read_numbers(file: cli.FileOrDash, source: Source) -> List<NumberLine> {
 pub fn read_bodies(file: cli.FileOrDash) -> List<NumberLine> {
   claim if succeeds { are_numbers_in(file, result) }
   claim if fails :not_numbers(source, named) { source is :operand and named.size == 1 }
+  claim if fails { was_unreadable() or Legacy.clean returned none }
 
   all = read_entries(file)
   spec were_read = all

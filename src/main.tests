@@ -1,8 +1,12 @@
 // These tests run the real main, and the real C code, on a simulated machine.
 import server/scenarios { CommandResult, run_command, start_command }
+import ./exceptions { Exceptions }
 import ./helpers { every_number, slip_between }
 import ./legacy { Legacy }
-import ./numbers { Digit }
+import ./mistakes { Kind }
+import ./numbers { Digit, Number, Scheme }
+import ./padding { Width }
+import ./schemes
 
 const issued = """
   luhn 7992-7398-713

@@ -1,5 +1,5 @@
 // What each command promises, from the files that it's given to its output and its exit code.
-part of main
+part of commands
 
 spec fn did_compare(file: cli.FileOrDash, exit_code: u8) -> Bool {
   exit_code <= 1 and io.printed() is some(printed) and any issued: List<Entry> {
@@ -121,9 +121,7 @@ spec fn was_carried_out(command: Command, exit_code: u8) -> Bool {
 
 // A command that always gave up would keep the promises above, so these are its only excuses.
 spec fn had_cause_to_fail(command: Command) -> Bool {
-  io.reader_or_stdin failed _
-    or io.Reader.read_all failed _
-    or entries.parse_all failed _
+  inputs.was_unreadable()
     or io.read failed _
     or Exceptions.from_json failed _
     or (command is :exceptions(_) | :complete(_) | :slips(_, _) and Legacy.clean returned none)
