@@ -1,5 +1,6 @@
 // These tests run the real main, and the real C code, on a simulated machine.
 import server/scenarios { CommandResult, run_command, start_command }
+import ./end_to_end/samples { Drawn, all_that_old_module_accepts, file_of, list_of, value_of }
 import ./exceptions { Exceptions }
 import ./helpers { every_number, slip_between }
 import ./legacy { Legacy }
@@ -44,8 +45,22 @@ fn with_tool(scene: fn()) {
 
 fn lines(texts: [Str]) -> Text { texts.map(text => "{text}\n").join("") }
 
+fn messages(texts: [Str]) -> Text { texts.map(text => "changeover: {text}\n").join("") }
+
 fn failure(message: Str) -> CommandResult {
-  CommandResult { exit_code: 2, stderr: "changeover: {message}\n" }
+  CommandResult { exit_code: 2, stderr: messages([message]) }
+}
+
+// Runs `exceptions` on these issued numbers, and saves its list in a file of this name.
+fn make_list(name: Str, issued_lines: Str) {
+  made = run_command("exceptions -", input: issued_lines)
+  expect made.exit_code == 0
+  scenarios.write_file(name, made.stdout)
+}
+
+fn listed_in(name: Str) -> List<Number> {
+  saved = scenarios.read_file(name) else panic("the list was made first")
+  Exceptions.from_json(saved).exceptions.keys()
 }
 
 test "compare lists each difference, and then the totals" with scenarios {
@@ -153,7 +168,7 @@ test "an exception needs its list, and covers only its own number" with scenario
 
 test "check uses the list that's named, and one refusal anywhere gives exit code 1" with scenarios {
   with_tool(() => {
-    scenarios.write_file("other", run_command("exceptions -", input: "verhoeff 00").stdout)
+    make_list("other", "verhoeff 00")
     input = "weighted731 0123\nverhoeff 00\n"
     expect run_command("check - -e list", input: input) == CommandResult {
       exit_code: 1,
@@ -202,14 +217,13 @@ test "a changeover locks nobody out, and lets no other number in" (bodies: Bodie
   }
 
   with_tool(() => {
-    made = run_command("exceptions -", input: issued_lines)
     if bodies.is_empty() {
-      expect made == failure("the file has no numbers")
+      expect run_command("exceptions -", input: issued_lines) == failure("the file has no numbers")
       return
     }
 
-    scenarios.write_file("made", made.stdout)
-    checked = run_command("check - -e made", input: tried.map(number => "{number}\n").join(""))
+    make_list("made", issued_lines)
+    checked = run_command("check - -e made", input: file_of(tried))
     expect checked.stdout.lines().map(line => line.contains(": accepted"))
       == tried.map(number => in_use.has(number) or schemes.is_valid(number))
   })
@@ -234,7 +248,7 @@ test "a list that's cut short after a whole number stops check" with scenarios {
 
 test "a second list doesn't silently replace the first" with scenarios {
   with_tool(() => {
-    scenarios.write_file("other", run_command("exceptions -", input: "verhoeff 00").stdout)
+    make_list("other", "verhoeff 00")
     options = each("-e list -e other", "--exceptions=list -e other", "-e missing -e list")
     expect run_command("check - {options}", input: "weighted731 0123")
       == failure("--exceptions was given twice (see --help)")
@@ -501,14 +515,6 @@ test "exceptions lists from a file of numbers, or names each line that isn't one
   })
 }
 
-// Returns an exception list with just these numbers, as someone might write it by hand.
-fn list_of(numbers: [Number]) -> Text {
-  items = numbers.map(
-    number => `{"scheme":"` + number.scheme.name + `","digits":"` + number.digits + `"}`
-  )
-  `{"exceptions":[` + items.join(",") + "]}"
-}
-
 test "slips lists each slip that check accepts, and then the totals" with scenarios {
   with_tool(() => {
     input = "weighted731 0123\nweighted731 0125\n"
@@ -608,28 +614,6 @@ test "slips fails as exceptions does for its file, and then as check does for it
   })
 }
 
-// With so few digits, drawn numbers are often the same or one slip apart.
-table Few | digit: Str {
-  zero    | "0"
-  five    | "5"
-  nine    | "9"
-}
-
-type Short = List<Few> where 1 <= it.size <= 2
-
-// `completed` gives the digits their check digit.
-data Drawn { scheme: Scheme, digits: Short, completed: Bool }
-
-fn Drawn.body(self) -> Number {
-  Number { scheme: @scheme, digits: @digits.map(few => few.digit).join("") }
-}
-
-fn Drawn.number(self) -> Number {
-  if @completed { schemes.complete(@body()) } else { @body() }
-}
-
-fn file_of(numbers: [Number]) -> Text { numbers.map(number => "{number}\n").join("") }
-
 // The slow model of `slips`, which tries every number of the same length.
 fn modeled_slips(file: [Number], listed: [Number]) -> CommandResult {
   var stdout = "", exit_code = 0, accepted = List<Scheme>()
@@ -694,22 +678,13 @@ test "slips agrees with trying every number" (drawn: List<Drawn>, on_list: List<
 }
 
 test "slips agrees with trying every number, after a whole changeover" with scenarios {
-  var file = List<Number>()
-  for digits in every_number(3) {
-    for scheme in Scheme.all {
-      if Legacy.accepts(scheme, copy digits.bytes) { file.push(Number { scheme, digits }) }
-    }
-  }
-
+  file = all_that_old_module_accepts(every_number(3))
   with_tool(() => {
-    made = run_command("exceptions -", input: file_of(file)).stdout
-    scenarios.write_file("made", made)
+    make_list("made", file_of(file))
     expect run_command("slips - -e made", input: file_of(file))
-      == modeled_slips(file, Exceptions.from_json(made).exceptions.keys())
+      == modeled_slips(file, listed_in("made"))
   })
 }
-
-fn messages(texts: [Str]) -> Text { texts.map(text => "changeover: {text}\n").join("") }
 
 fn complete_with(taken: Str, bodies: Str) -> CommandResult {
   scenarios.write_file("taken", taken)
@@ -871,8 +846,6 @@ test "complete refuses one terminal for both, but takes a terminal and a file" w
   })
 }
 
-fn value_of(number: Number) -> Int { number.digits.to_int() else panic("these are short") }
-
 // The slow model of `complete --issued`, which compares each new number with every taken one.
 fn modeled_completion(in_use: [Number], bodies: [Number]) -> CommandResult {
   var taken = copy in_use, expected = CommandResult {}
@@ -1007,7 +980,7 @@ test "check --width pads a lone digit, but nothing that isn't a number" with sce
 
 test "an exception doesn't cover a shorter number that pads to it" with scenarios {
   with_tool(() => {
-    scenarios.write_file("made", run_command("exceptions -", input: "weighted731 00123").stdout)
+    make_list("made", "weighted731 00123")
     input = "weighted731 00123\nweighted731 0123\n"
     expect run_command("check - -e made --width 5", input: input) == CommandResult {
       exit_code: 1,
@@ -1063,7 +1036,7 @@ test "a short number that may have been issued is checked as it came" with scena
 
 test "check --width shows a listed number whole, if it passes without its zeros" with scenarios {
   with_tool(() => {
-    scenarios.write_file("made", run_command("exceptions -", input: "verhoeff 00012340").stdout)
+    make_list("made", "verhoeff 00012340")
     input = "verhoeff 12340\nverhoeff 00012340\nverhoeff 0012340\nverhoeff 2363\n"
     expect run_command("check - -e made --width 8", input: input) == CommandResult {
       exit_code: 1,
@@ -1102,8 +1075,7 @@ test "a listed number is shown whole only at its own width, and a lone zero does
 
 test "a short number that needs its own exception stays as it came" with scenarios {
   with_tool(() => {
-    made = run_command("exceptions -", input: "weighted731 0123\nweighted731 00123\n").stdout
-    scenarios.write_file("made", made)
+    make_list("made", "weighted731 0123\nweighted731 00123\n")
     expect run_command("check - -e made --width 5", input: "weighted731 l-23\nweighted731 0123\n")
       == CommandResult {
         stdout: lines([
@@ -1122,15 +1094,9 @@ test "a short number that the old module refused is padded, even if it's valid" 
 }
 
 test "no width locks out a number that the old module accepted" with scenarios {
-  var file = List<Number>()
-  for digits in every_number(2) + every_number(3) {
-    for scheme in Scheme.all {
-      if Legacy.accepts(scheme, copy digits.bytes) { file.push(Number { scheme, digits }) }
-    }
-  }
-
+  file = all_that_old_module_accepts(every_number(2) + every_number(3))
   with_tool(() => {
-    scenarios.write_file("made", run_command("exceptions -", input: file_of(file)).stdout)
+    make_list("made", file_of(file))
     for width in [2, 3, 4, 5, 6, 100] {
       expect run_command("check - -e made --width {width}", input: file_of(file)).exit_code == 0
     }
@@ -1186,11 +1152,10 @@ test "check --width agrees with its model on every short number, after a changeo
   file =
     (every_number(1) + every_number(2) + every_number(3)).map(digits => Number { scheme, digits })
   with_tool(() => {
-    made = run_command("exceptions -", input: file_of(file)).stdout
-    scenarios.write_file("made", made)
+    make_list("made", file_of(file))
     for width in 2..=6 {
       expect run_command("check - -e made --width {width}", input: file_of(file))
-        == modeled_check(file, Exceptions.from_json(made).exceptions.keys(), width)
+        == modeled_check(file, listed_in("made"), width)
     }
   })
 }
@@ -1219,9 +1184,8 @@ test "what exceptions lists is shown whole and accepted, once it has lost all it
   width = each(4, 5, 8, 100)
   file = every_number(3).map(digits => Number { scheme, digits: digits.pad_start(width, '0') })
   with_tool(() => {
-    made = run_command("exceptions -", input: file_of(file)).stdout
-    scenarios.write_file("made", made)
-    listed = Exceptions.from_json(made).exceptions.keys().filter(number => value_of(number) >= 10)
+    make_list("made", file_of(file))
+    listed = listed_in("made").filter(number => value_of(number) >= 10)
     var input = "", stdout = ""
     for at, number in listed {
       input.add("{scheme.name} {value_of(number)}\n")
