@@ -1,4 +1,5 @@
-// These tests run the real main, and the real C code, on a simulated machine.
+// Runs the real main, and the real C code, on a simulated machine. The tests here are about several
+// commands at once. Each command's own are in end_to_end/, and use the helpers below.
 import server/scenarios { CommandResult, run_command, start_command }
 import ./end_to_end/samples { Drawn, all_that_old_module_accepts, file_of, list_of, value_of }
 import ./exceptions { Exceptions }
@@ -9,7 +10,7 @@ import ./numbers { Digit, Number, Scheme }
 import ./padding { Width }
 import ./schemes
 
-const issued = """
+pub const issued = """
   luhn 7992-7398-713
   weighted731 01-23
   weighted731 0125
@@ -19,7 +20,7 @@ const issued = """
   luhn none
   """
 
-const exception_list = """
+pub const exception_list = """
   \{
     "exceptions": [
       \{
@@ -34,7 +35,8 @@ const exception_list = """
   }
   """
 
-fn with_tool(scene: fn()) {
+// The machine starts with the two files above, as "issued" and "list".
+pub fn with_tool(scene: fn()) {
   scenarios.run(
     main,
     autostart: false,
@@ -43,88 +45,24 @@ fn with_tool(scene: fn()) {
   )
 }
 
-fn lines(texts: [Str]) -> Text { texts.map(text => "{text}\n").join("") }
+pub fn lines(texts: [Str]) -> Text { texts.map(text => "{text}\n").join("") }
 
-fn messages(texts: [Str]) -> Text { texts.map(text => "changeover: {text}\n").join("") }
+pub fn messages(texts: [Str]) -> Text { texts.map(text => "changeover: {text}\n").join("") }
 
-fn failure(message: Str) -> CommandResult {
+pub fn failure(message: Str) -> CommandResult {
   CommandResult { exit_code: 2, stderr: messages([message]) }
 }
 
 // Runs `exceptions` on these issued numbers, and saves its list in a file of this name.
-fn make_list(name: Str, issued_lines: Str) {
+pub fn make_list(name: Str, issued_lines: Str) {
   made = run_command("exceptions -", input: issued_lines)
   expect made.exit_code == 0
   scenarios.write_file(name, made.stdout)
 }
 
-fn listed_in(name: Str) -> List<Number> {
+pub fn listed_in(name: Str) -> List<Number> {
   saved = scenarios.read_file(name) else panic("the list was made first")
   Exceptions.from_json(saved).exceptions.keys()
-}
-
-test "compare lists each difference, and then the totals" with scenarios {
-  with_tool(() => {
-    expect run_command("compare issued") == CommandResult {
-      exit_code: 1,
-      stdout: lines([
-        "line 2: weighted731 0123: accepted only by the old module, which drops leading zeros",
-        "line 3: weighted731 0125: accepted only by the new scheme",
-        "line 5: verhoeff 02363: accepted only by the old module, which drops leading zeros",
-        "6 numbers compared",
-        "  1 accepted by both",
-        "  2 refused by both",
-        "  2 accepted only by the old module, which drops leading zeros",
-        "  1 accepted only by the new scheme",
-      ]),
-    }
-  })
-}
-
-test "compare exits with 0 if old and new agree" with scenarios {
-  with_tool(() => {
-    expect run_command("compare -", input: "luhn 0018\r\n")
-      == CommandResult { stdout: lines(["1 number compared", "  1 accepted by both"]) }
-    expect run_command("compare -") == CommandResult { stdout: "0 numbers compared\n" }
-  })
-}
-
-test "compare's totals have commas, and its line numbers don't" with scenarios {
-  input = "luhn 18\n".repeat(1000) + "weighted731 0123,Smith\nweighted731 0123\n"
-  with_tool(() => {
-    expect run_command("compare -", input: input) == CommandResult {
-      exit_code: 1,
-      stdout: lines([
-        "line 1002: weighted731 0123: accepted only by the old module, which drops leading zeros",
-        "1,002 numbers compared",
-        "  1,000 accepted by both",
-        "  1 refused by both",
-        "  1 accepted only by the old module, which drops leading zeros",
-      ]),
-    }
-  })
-}
-
-test "compare blames the bug for a number that's all zeros, but refuses a lone zero"
-    with scenarios {
-  input = "\u{feff}luhn 0018\r\nweighted731 0125\r\n\r\n"
-    + "verhoeff 00\r\nverhoeff 04\r\nmod11 18\r\nluhn 0\r\n"
-  with_tool(() => {
-    scenarios.write_file("exported", input)
-    expect run_command("compare exported") == CommandResult {
-      exit_code: 1,
-      stdout: lines([
-        "line 2: weighted731 0125: accepted only by the new scheme",
-        "line 4: verhoeff 00: accepted only by the old module, which drops leading zeros",
-        "line 5: verhoeff 04: accepted only by the new scheme",
-        "6 numbers compared",
-        "  1 accepted by both",
-        "  2 refused by both",
-        "  1 accepted only by the old module, which drops leading zeros",
-        "  2 accepted only by the new scheme",
-      ]),
-    }
-  })
 }
 
 test "exceptions lists the numbers that only the old module accepts" with scenarios {
@@ -289,76 +227,6 @@ test "complete names only the first body that isn't a number" with scenarios {
       == failure("line 2: it isn't a number")
     expect complete_with("luhn 18\n", "luhn 1\nluhn 2\nluhn x\nluhn y\n")
       == failure("line 3: it isn't a number")
-  })
-}
-
-test "mistakes prints the counts, and two numbers for each undetected mistake" with scenarios {
-  with_tool(() => {
-    expect run_command("mistakes luhn 3") == CommandResult {
-      stdout: lines([
-        "substitutions: 2,700 possible, 2,700 caught, 0 undetected",
-        "neighbor swaps: 180 possible, 176 caught, 4 undetected",
-        "  at digit 1, 09 typed as 90, in 1 number: 091 -> 901",
-        "  at digit 1, 90 typed as 09, in 1 number: 901 -> 091",
-        "  at digit 2, 09 typed as 90, in 1 number: 109 -> 190",
-        "  at digit 2, 90 typed as 09, in 1 number: 190 -> 109",
-      ]),
-    }
-  })
-}
-
-test "mistakes gives one pair for all the numbers that a mistake is missed in" with scenarios {
-  with_tool(() => {
-    expect run_command("mistakes luhn 4") == CommandResult {
-      stdout: lines([
-        "substitutions: 36,000 possible, 36,000 caught, 0 undetected",
-        "neighbor swaps: 2,700 possible, 2,640 caught, 60 undetected",
-        "  at digit 1, 09 typed as 90, in 10 numbers: 0919 -> 9019",
-        "  at digit 1, 90 typed as 09, in 10 numbers: 9019 -> 0919",
-        "  at digit 2, 09 typed as 90, in 10 numbers: 0091 -> 0901",
-        "  at digit 2, 90 typed as 09, in 10 numbers: 0901 -> 0091",
-        "  at digit 3, 09 typed as 90, in 10 numbers: 0109 -> 0190",
-        "  at digit 3, 90 typed as 09, in 10 numbers: 0190 -> 0109",
-      ]),
-    }
-  })
-}
-
-test "check accepts both numbers of every pair that mistakes prints" with scenarios {
-  scheme = each("luhn", "mod11", "weighted731")
-  with_tool(() => {
-    var input = ""
-    for line in run_command("mistakes {scheme} 12").stdout.lines() {
-      if line.words().list() is [.., meant, "->", typed] {
-        expect meant != typed and meant.size == 12 and typed.size == 12
-        input.add("{scheme} {meant}\n{scheme} {typed}\n")
-      }
-    }
-
-    expect input != "" and run_command("check -", input: input).exit_code == 0
-  })
-}
-
-test "each printed pair differs by just the mistake that its line names" with scenarios {
-  scheme = each("luhn", "mod11", "weighted731")
-  with_tool(() => {
-    output = run_command("mistakes {scheme} 9").stdout
-    pairs = output.lines().filter(line => line.starts_with("  "))
-    expect pairs.size > 0
-    for line in pairs {
-      ["at", "digit", place, was, "typed", "as", now, "in", _, _, meant, "->", typed] =
-        line.replace(",", "").words().map(word => "{word}") else panic("unexpected line")
-      at = (place.to_int() else panic("a place is a number")) - 1
-      expect meant[at..].starts_with(was) and was != now
-      expect typed == "{meant[..at]}{now}{meant[at + was.size..]}"
-    }
-  })
-}
-
-test "mistakes needs a scheme and room for a check digit" with scenarios {
-  with_tool(() => {
-    result = run_command(each("mistakes luhn 1", "mistakes luhn -3", "mistakes isbn 10"))
-    expect result.exit_code == 2 and result.stdout == ""
   })
 }
 
