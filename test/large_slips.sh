@@ -1,21 +1,17 @@
 #!/bin/sh
 # Runs 200,000 zero-padded numbers of 8 digits through slips, complete and check, in $PROGRAM.
 set -eu
-
-same() { [ "$2" = "$3" ] || { echo "$1: expected $3, but got $2"; exit 1; }; }
+. "$(dirname "$0")/helpers.sh"
 
 # Each command has a minute, and has something to report.
-expect_findings() {
-  code=0
-  timeout 60 "$PROGRAM" "$@" > out 2> err || code=$?
-  same "exit code of $*" "$code" 1
-}
+expect_findings() { expect_exit 1 timeout 60 "$PROGRAM" "$@"; }
 
 # The old module dropped the zeros, so it gave each body the check digit of its shorter form.
 seq 1 200000 | sed 's/^/verhoeff /' | "$PROGRAM" complete - |
   awk '{ printf "verhoeff %08d\n", $2 }' > issued
-"$PROGRAM" exceptions issued > list 2> summary
-same summary "$(cat summary)" "200,000 issued, 200,000 accepted by the old module, 200,000 listed"
+expect_exit 0 "$PROGRAM" exceptions issued
+mv out list
+same summary "$(cat err)" "200,000 issued, 200,000 accepted by the old module, 200,000 listed"
 
 expect_findings slips issued --exceptions list
 cat > totals <<'END'
@@ -46,10 +42,10 @@ same "held back for zeros" "$(grep -c 'differs only by leading zeros' err)" 2000
 awk '{ print "verhoeff", $NF }' err | cmp - issued
 
 # Once a spreadsheet has dropped their zeros, the old numbers are all shown whole.
-sed -E 's/ 0+/ /' issued | "$PROGRAM" check - --exceptions list --width 8 > shown
-cut -d' ' -f3,4 shown | cmp - issued
+sed -E 's/ 0+/ /' issued | expect_exit 0 "$PROGRAM" check - --exceptions list --width 8
+cut -d' ' -f3,4 out | cmp - issued
 
 # A number has no limit on its length here either.
 { printf 'verhoeff '; seq 1 1500 | tr -d '\n'; } | "$PROGRAM" complete - --issued issued > long
-"$PROGRAM" slips long > out
-grep -q 'substitutions: 44,046 possible, 0 undetected' out
+expect_exit 0 "$PROGRAM" slips long
+expect_text out 'substitutions: 44,046 possible, 0 undetected'

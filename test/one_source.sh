@@ -2,6 +2,7 @@
 # Gives complete, in $PROGRAM, each pair of names for its two inputs. It has to refuse them exactly
 # when they lead to one file or stream.
 set -eu
+. "$(dirname "$0")/helpers.sh"
 
 echo 'weighted731 013' > file
 cp file twin
@@ -12,37 +13,33 @@ mkfifo fifo
 ln -s fifo fifo_link
 
 # Descriptor 3 is a copy of standard input. The time limit catches a wait on the named pipe.
-complete() { timeout 20 "$PROGRAM" complete "$1" --issued "$2" 3<&0 > out 2> err; }
+complete() { expect_exit "$1" timeout 20 "$PROGRAM" complete "$2" --issued "$3" 3<&0; }
 
+# run CODE BODIES ISSUED
 # Standard input is a pipe, a file, a file that's open for writing too, or the named pipe.
 run() {
-  code=0
+  echo "$2 --issued $3, from $input"
   case $input in
-    pipe) cat twin | complete "$1" "$2" ;;
-    file) complete "$1" "$2" < file ;;
-    writable) complete "$1" "$2" <> file ;;
-    fifo) complete "$1" "$2" <> fifo ;;
-  esac || code=$?
-}
-
-give_up() {
-  echo "$1 --issued $2, from $input: exit code $code, with: $(cat out err)"
-  exit 1
+    pipe) cat twin | complete "$@" ;;
+    file) complete "$@" < file ;;
+    writable) complete "$@" <> file ;;
+    fifo) complete "$@" <> fifo ;;
+  esac
 }
 
 expect_refused() {
   for bodies in "$@"; do
     for issued in "$@"; do
-      run "$bodies" "$issued"
-      [ "$code" = 2 ] && [ ! -s out ] && grep -q "^changeover: BODIES and --issued can't" err ||
-        give_up "$bodies" "$issued"
+      run 2 "$bodies" "$issued"
+      test ! -s out
+      expect_text err "^changeover: BODIES and --issued can't"
     done
   done
 }
 
 expect_completed() {
-  run "$1" "$2"
-  [ "$code" = 0 ] && [ "$(cat out err)" = 'weighted731 0136' ] || give_up "$1" "$2"
+  run 0 "$1" "$2"
+  same output "$(cat out err)" 'weighted731 0136'
 }
 
 stdin_names='- /dev/stdin /dev/fd/0 /dev/fd/3 stdin_link'
@@ -71,7 +68,5 @@ input=fifo
 expect_refused $stdin_names fifo fifo_link
 
 # Two pipes are two streams.
-input='two pipes'
-code=0
-cat file | { cat twin | "$PROGRAM" complete - --issued /dev/fd/4 > out 2> err; } 4<&0 || code=$?
-[ "$code" = 0 ] && [ "$(cat out err)" = 'weighted731 0136' ] || give_up - /dev/fd/4
+cat file | { cat twin | expect_exit 0 "$PROGRAM" complete - --issued /dev/fd/4; } 4<&0
+same "output from two pipes" "$(cat out err)" 'weighted731 0136'
