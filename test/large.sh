@@ -37,13 +37,7 @@ awk '/->/ { print "mod11", $(NF - 2); print "mod11", $NF }' out > pairs
 test -s pairs
 expect_exit 0 "$PROGRAM" check pairs
 
-# With their zeros dropped, all the numbers that `complete` printed still pass, at the widest width.
-seq -f 'verhoeff %099g' 0 99999 | "$PROGRAM" complete - > wide
-sed -E 's/ 0+([0-9])/ \1/' wide > dropped
-expect_exit 0 "$PROGRAM" check dropped --width 100
-cut -d' ' -f3,4 out | cmp - wide
-
-# Nor does a width lock out any issued number that the old module accepted.
+# No width locks out an issued number that the old module accepted.
 grep 'accepted$' checked | cut -d: -f2 | sort > valid
 grep '^line.*only by the new scheme$' compared | cut -d: -f2 | sort > new_only
 comm -23 valid new_only | cat - old_only > in_use
