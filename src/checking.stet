@@ -76,22 +76,15 @@ fn add_verdict(
     return :refused
   }
 
-  if padding.padded(number, width, list) is some(padded) {
-    // An exception covers only its own number, and not the shorter ones that pad to it.
-    verdict: Verdict = if is_valid(padded) { :valid } else { :refused }
-    report.add("line {entry.line_number}: {padded} (from {number.digits}): {verdict.description}\n")
-    return verdict
-  }
-
-  verdict = list.verdict(number)
-  if verdict is :valid and padding.listed_form(number, width, list) is some(listed) {
-    // It passes as it came, so the list only changes how it's shown.
-    report.add("line {entry.line_number}: {listed} (from {number.digits}): {verdict.description}\n")
+  ruling = padding.ruling_on(number, width, list)
+  ending = ruling.verdict.description
+  if ruling.padded is some(padded) {
+    report.add("line {entry.line_number}: {padded} (from {number.digits}): {ending}\n")
   } else {
-    report.add("line {entry.line_number}: {number}: {verdict.description}\n")
+    report.add("line {entry.line_number}: {number}: {ending}\n")
   }
 
-  verdict
+  ruling.verdict
 }
 
 // The report has a line for each entry.

@@ -1,5 +1,6 @@
-// Puts back the leading zeros that a spreadsheet dropped.
-import ./exceptions { Exceptions }
+// Puts back the leading zeros that a spreadsheet dropped, and decides which form of a number
+// `check` judges and which it shows.
+import ./exceptions { Exceptions, Verdict }
 import ./numbers { Number }
 import ./schemes { is_valid, passes_without_leading_zeros, table_of }
 
@@ -57,29 +58,32 @@ fn filled(number: Number, width: Width?) -> Number? {
   Number { scheme: number.scheme, digits: "0".repeat(missing) + number.digits }
 }
 
-// Returns the number with zeros in front, or none if it's to be checked as it came.
-pub fn padded(number: Number, width: Width?, list: Exceptions) -> Number? {
-  claim (result is not none) == needs_padding(number, width, list)
-  claim if result is some(longer) {
-    longer.scheme == number.scheme
-      and longer.digits.bytes == zero_filled(number, width)
-      and is_valid(longer) == is_valid_when_filled(number, width)
+// The verdict on a number, and its padded form if its line is to show that.
+pub data Ruling { verdict: Verdict, padded: Number? }
+
+pub fn ruling_on(number: Number, width: Width?, list: Exceptions) -> Ruling {
+  claim if needs_padding(number, width, list) {
+    result.verdict == if is_valid_when_filled(number, width) { :valid } else { :refused }
+  } else {
+    result.verdict == list.verdict(number)
   }
 
-  longer = try filled(number, width)
-
-  // Padding mustn't lock out a customer whose number really is short.
-  if not is_valid(longer) and may_be_issued(number, list) { return none }
-  longer
-}
-
-// Returns the number with zeros in front, if it's short and the list has it that way.
-pub fn listed_form(number: Number, width: Width?, list: Exceptions) -> Number? {
-  claim (result is not none) == is_listed_when_filled(number, width, list)
-  claim if result is some(longer) {
+  claim (result.padded is not none)
+    == (needs_padding(number, width, list)
+      or (is_valid(number) and is_listed_when_filled(number, width, list)))
+  claim if result.padded is some(longer) {
     longer.scheme == number.scheme and longer.digits.bytes == zero_filled(number, width)
   }
 
-  longer = try filled(number, width)
-  if list.exceptions.has(longer) { longer } else { none }
+  longer = filled(number, width) else return Ruling { verdict: list.verdict(number), padded: none }
+
+  // The padded form is judged by its table alone, since an exception covers only its own number.
+  if is_valid(longer) { return Ruling { verdict: :valid, padded: longer } }
+  if not may_be_issued(number, list) { return Ruling { verdict: :refused, padded: longer } }
+
+  // Padding mustn't lock out a customer whose number really is short, so it's judged as it came. If
+  // it needs no exception, and its padded form is listed, it's shown as it is on the list.
+  verdict = list.verdict(number)
+  is_shown_whole = verdict is :valid and list.exceptions.has(longer)
+  Ruling { verdict, padded: if is_shown_whole { longer } else { none } }
 }
