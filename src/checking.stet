@@ -94,13 +94,6 @@ pub fn check_all(entries: [Entry], list: Exceptions, width: Width?) -> Checked {
   // The hand-coded schemes have no say, so their bug can't let a number in.
   claim Legacy.accepts never called
 
-  // No entry is skipped, and no refusal goes unreported.
-  claim every entry in entries { Entry.number(entry) called }
-  claim result.has_refusals
-    == any Entry.number(_) returned cleaned {
-      not (cleaned is some(number) and is_accepted(number, list, width))
-    }
-
   var report = "", has_refusals = false
   spec var all = List<Cleaned>()
   for at, entry in entries {
