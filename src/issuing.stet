@@ -129,8 +129,12 @@ fn clash_of(number: Number, taken: Taken) -> Clash? {
     same_without_zeros(number, other)
   }
 
-  shortest = try taken.shortest.get(number.without_leading_zeros())
-  :zeros_apart_from(shortest.digits)
+  if taken.shortest.get(number.without_leading_zeros()) is some(shortest) {
+    return :zeros_apart_from(shortest.digits)
+  }
+
+  // The number is clear of all that are taken, as most are.
+  none
 }
 
 // Decides on each new number in turn. One that isn't held back is taken from then on.

@@ -1,5 +1,5 @@
 // The tables that replace the old module's hand-coded routines.
-import ./numbers { Digits, Number, Scheme, digit_at }
+import ./numbers { Number, Scheme, digit_at }
 import ./tables { State, Table }
 
 // The transitions that keep a running sum.
@@ -95,8 +95,10 @@ pub fn complete(body: Number) -> Number {
 
 // Whether the bug accounts for this check digit: it's the table's, for the body without its zeros.
 pub fn passes_without_leading_zeros(number: Number) -> Bool {
-  last = number.digits.size - 1
-  zeros = number.digits[..last].skip(0, "0")
-  shorter = Digits(number.digits[zeros..])
-  table_of(number.scheme).check_digit(shorter, last - zeros) == digit_at(number.digits, last)
+  bare = number.without_leading_zeros()
+  last = bare.digits.size - 1
+
+  // This isn't `is_valid(bare)`. A body that's all zeros leaves a lone check digit, which that
+  // refuses, but the old module worked out a check digit for the empty body.
+  table_of(bare.scheme).check_digit(bare.digits, last) == digit_at(bare.digits, last)
 }
