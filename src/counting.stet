@@ -42,7 +42,8 @@ spec fn Undetected.is_exact(self, scheme: Scheme, length: Int) -> Bool {
     and @demonstration.meant.size == length
 }
 
-// Zero is tried last so that examples avoid leading zeros, which would bring in the old bug.
+// The order in which digits are tried decides which pairs are printed, but not the counts. Zero
+// comes last, yet many pairs still have a leading zero, so the old module may refuse them.
 const example_order: [Digit; 10] = [1, 2, 3, 4, 5, 6, 7, 8, 9, 0]
 
 // A set of runs of digits: how many there are, and one of them if there are any.

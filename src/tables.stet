@@ -62,7 +62,8 @@ pub fn Table.check_digit(self, digits: Digits, body_size: Size) -> Digit {
   @check_digits[state]
 }
 
-// What `accepts` says, for the runs of digits that a claim builds.
+// What `accepts` says, for the runs of digits that a claim builds. Those can have any length, but
+// `state_after` takes a Size, which only goes up to 2^56. No real number comes near that.
 pub spec fn Table.passes(self, digits: [u8]) -> Bool {
   last = digits.size - 1
   0 < last < 1 << 56 and digits[last] == '0' + @check_digits[@state_after(digits, last, last)]
