@@ -7,8 +7,9 @@ import ./schemes { table_of }
 
 part proofs/brute_force
 
-// Numbers of this length that have `meant` at index `at`, for which someone types `typed`.
-pub spec data Slip { scheme: Scheme, length: Int, at: Int, meant: List<u8>, typed: List<u8> }
+// Numbers of this length that have `meant` at index `at`, for which someone types `typed`. Unlike
+// a Mistake, it may change nothing, which counts the numbers that have those digits.
+pub spec data Replacement { scheme: Scheme, length: Int, at: Int, meant: List<u8>, typed: List<u8> }
 
 pub spec fn followed_by(digits: [u8], digit: Int) -> List<u8> {
   digits + [u8('0' + digit.clamp(0, 9))]
@@ -28,8 +29,8 @@ pub spec fn shared_endings(scheme: Scheme, meant: [u8], typed: [u8], left: Int) 
   })
 }
 
-// The same, over every way to add `left` digits to `start` before the slip.
-pub spec fn Slip.survivors_from(self, start: [u8], left: Int) -> Int {
+// The same, over every way to add `left` digits to `start` before the replacement.
+pub spec fn Replacement.survivors_from(self, start: [u8], left: Int) -> Int {
   decreases left
   claim result >= 0
 
@@ -40,24 +41,24 @@ pub spec fn Slip.survivors_from(self, start: [u8], left: Int) -> Int {
   range_list(0, 10).sum(digit => @survivors_from(followed_by(start, digit), left - 1))
 }
 
-// How many valid numbers have the meant digits, and stay valid after the slip.
-pub spec fn Slip.survivors(self) -> Int { @survivors_from([], @at) }
+// How many valid numbers have the meant digits, and stay valid after the replacement.
+pub spec fn Replacement.survivors(self) -> Int { @survivors_from([], @at) }
 
-pub spec fn slip_of(scheme: Scheme, length: Int, mistake: Mistake) -> Slip {
+pub spec fn replacement_of(scheme: Scheme, length: Int, mistake: Mistake) -> Replacement {
   meant = digits_of(mistake.kind, mistake.meant, mistake.typed)
   typed = digits_of(mistake.kind, mistake.typed, mistake.meant)
-  Slip { scheme, length, at: mistake.at, meant, typed }
+  Replacement { scheme, length, at: mistake.at, meant, typed }
 }
 
 // How many valid numbers the mistake can be made in.
 pub spec fn chances(scheme: Scheme, length: Int, mistake: Mistake) -> Int {
-  slip = slip_of(scheme, length, mistake)
-  Slip { ..slip, typed: slip.meant }.survivors()
+  replacement = replacement_of(scheme, length, mistake)
+  Replacement { ..replacement, typed: replacement.meant }.survivors()
 }
 
 // How many valid numbers the mistake turns into another valid number.
 pub spec fn misses(scheme: Scheme, length: Int, mistake: Mistake) -> Int {
-  slip_of(scheme, length, mistake).survivors()
+  replacement_of(scheme, length, mistake).survivors()
 }
 
 // If the mistake turns any one valid number into another, then it's counted as missed.
@@ -67,8 +68,8 @@ pub proof fn one_pair_is_a_miss(scheme: Scheme, mistake: Mistake, meant: [u8], t
   require differ_by(mistake, meant, typed)
   claim misses(scheme, meant.size, mistake) > 0
 
-  slip = slip_of(scheme, meant.size, mistake)
-  end = slip.at + slip.meant.size
+  replacement = replacement_of(scheme, meant.size, mistake)
+  end = replacement.at + replacement.meant.size
   one_ending_counts(scheme, meant, typed, end)
-  one_start_counts(slip, meant[..slip.at], 0)
+  one_start_counts(replacement, meant[..replacement.at], 0)
 }

@@ -5,7 +5,7 @@
 // was meant and the one that was typed. So it counts beginnings for each state and endings for each
 // pair of states, and multiplies.
 import big { Nat }
-import ./brute_force { Slip, chances, followed_by, misses, shared_endings, slip_of }
+import ./brute_force { Replacement, chances, followed_by, misses, replacement_of, shared_endings }
 import ./mistakes { Demonstration, Kind, Mistake }
 import ./numbers { Digit, Digits, Number, Scheme, digit_at }
 import ./schemes { is_valid, table_of }
@@ -158,18 +158,26 @@ type Paths { machine: Machine, beginnings: List<List<Runs>>, endings: List<List<
 // Returns the valid numbers that have `meant` at index `at`, and stay valid with `typed` there.
 fn Paths.valid_either_way(self, at: Size, meant: Digits, typed: Digits) -> Runs {
   proved require meant.size == typed.size and at + meant.size <= @machine.length
-  spec slip = Slip { scheme: @machine.scheme, length: @machine.length, at, meant, typed }
-  claim result.count.value() == slip.survivors()
-  claim if result.count.value() > 0 { @machine.survives(result.example, slip) }
+  spec replacement = Replacement {
+    scheme: @machine.scheme,
+    length: @machine.length,
+    at,
+    meant,
+    typed,
+  }
 
-  proof paths_count_survivors(@machine, slip)
+  claim result.count.value() == replacement.survivors()
+  claim if result.count.value() > 0 { @machine.survives(result.example, replacement) }
+
+  proof paths_count_survivors(@machine, replacement)
   var numbers = Runs {}
   for state, before in @beginnings[at] {
-    invariant numbers.count.value() == range_list(0, state).sum(s => @machine.through(slip, at, s))
-    invariant if numbers.count.value() > 0 { @machine.survives(numbers.example, slip) }
+    invariant numbers.count.value()
+      == range_list(0, state).sum(s => @machine.through(replacement, at, s))
+    invariant if numbers.count.value() > 0 { @machine.survives(numbers.example, replacement) }
 
     // This state's term of the sum. Spelling it out makes the proof much quicker.
-    prove @machine.through(slip, at, state)
+    prove @machine.through(replacement, at, state)
       == before.count.value() * @machine.ending_count(
         at + meant.size,
         @machine.reached(state, meant, at),
@@ -180,7 +188,7 @@ fn Paths.valid_either_way(self, at: Size, meant: Digits, typed: Digits) -> Runs 
     after = @endings[at + meant.size][a][b]
     count = before.count.mul(after.count)
     if not count.is_zero() {
-      proof example_survives(@machine, slip, before.example, after.example)
+      proof example_survives(@machine, replacement, before.example, after.example)
       numbers.add(count, () => "{before.example}{meant}{after.example}")
     }
   }

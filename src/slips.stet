@@ -5,7 +5,7 @@ import ./mistakes { Kind, Mistake, differ_by, is_one_slip }
 import ./numbers { Digits, Number }
 import ./schemes { is_valid }
 
-// A slip that leads from one accepted number to another.
+// What a Mistake makes of one issued number, where both that and the typed one are accepted.
 pub data Slip {
   kind: Kind,
   typed: Digits,

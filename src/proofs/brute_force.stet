@@ -16,17 +16,18 @@ proof fn one_ending_counts(scheme: Scheme, meant: [u8], typed: [u8], at: Int) {
   })
 }
 
-proof fn one_start_counts(slip: Slip, start: [u8], at: Int) {
+proof fn one_start_counts(replacement: Replacement, start: [u8], at: Int) {
   require 0 <= at <= start.size, every byte in start { byte.is_digit() }
   decreases start.size - at
-  claim slip.survivors_from(start[..at], start.size - at) >= slip.survivors_from(start, 0)
+  claim replacement.survivors_from(start[..at], start.size - at)
+    >= replacement.survivors_from(start, 0)
 
   if at == start.size { return }
-  one_start_counts(slip, start, at + 1)
+  one_start_counts(replacement, start, at + 1)
   before = start[..at]
   sum_without(
     range_list(0, 10),
     start[at] - '0',
-    digit => slip.survivors_from(followed_by(before, digit), start.size - at - 1),
+    digit => replacement.survivors_from(followed_by(before, digit), start.size - at - 1),
   )
 }

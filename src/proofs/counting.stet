@@ -176,155 +176,163 @@ spec fn Machine.are_beginnings(self, layers: [List<Runs>]) -> Bool {
   layers.size == @length and every at, layer in layers { @is_beginning_layer(layer, at) }
 }
 
-spec fn Machine.fits(self, slip: Slip) -> Bool {
-  slip.scheme == @scheme
-    and slip.length == @length
-    and are_digits(slip.meant)
-    and are_digits(slip.typed)
-    and 0 < slip.meant.size == slip.typed.size
-    and 0 <= slip.at <= @length - slip.meant.size
+spec fn Machine.fits(self, replacement: Replacement) -> Bool {
+  replacement.scheme == @scheme
+    and replacement.length == @length
+    and are_digits(replacement.meant)
+    and are_digits(replacement.typed)
+    and 0 < replacement.meant.size == replacement.typed.size
+    and 0 <= replacement.at <= @length - replacement.meant.size
 }
 
-// How many ways there are to go on from this state at index `at`, and survive the slip.
-spec fn Machine.onward(self, slip: Slip, at: Int, state: Int) -> Int {
-  decreases slip.at - at
+// How many ways there are to go on from this state at index `at`, and survive the replacement.
+spec fn Machine.onward(self, replacement: Replacement, at: Int, state: Int) -> Int {
+  decreases replacement.at - at
 
-  if at < slip.at {
-    return example_order.sum(digit => @onward(slip, at + 1, @moved(state, digit, at)))
+  if at < replacement.at {
+    return example_order.sum(digit => @onward(replacement, at + 1, @moved(state, digit, at)))
   }
 
   @ending_count(
-    at + slip.meant.size,
-    @reached(state, slip.meant, at),
-    @reached(state, slip.typed, at),
+    at + replacement.meant.size,
+    @reached(state, replacement.meant, at),
+    @reached(state, replacement.typed, at),
   )
 }
 
-proof fn survivors_go_by_state(machine: Machine, slip: Slip, start: [u8]) {
-  require machine.fits(slip), are_digits(start), start.size <= slip.at
-  decreases slip.at - start.size
-  claim slip.survivors_from(start, slip.at - start.size)
-    == machine.onward(slip, start.size, machine.reached(0, start, 0))
+proof fn survivors_go_by_state(machine: Machine, replacement: Replacement, start: [u8]) {
+  require machine.fits(replacement), are_digits(start), start.size <= replacement.at
+  decreases replacement.at - start.size
+  claim replacement.survivors_from(start, replacement.at - start.size)
+    == machine.onward(replacement, start.size, machine.reached(0, start, 0))
 
   at = start.size
-  if at == slip.at {
-    endings_go_by_states(machine, start + slip.meant, start + slip.typed)
+  if at == replacement.at {
+    endings_go_by_states(machine, start + replacement.meant, start + replacement.typed)
 
     // Both numbers go on from the state that their shared start reaches.
-    reached_in_two(machine, 0, start, slip.meant, 0)
-    reached_in_two(machine, 0, start, slip.typed, 0)
+    reached_in_two(machine, 0, start, replacement.meant, 0)
+    reached_in_two(machine, 0, start, replacement.typed, 0)
     return
   }
 
   state = machine.reached(0, start, 0)
   prove every digit in 0..10 {
-    slip.survivors_from(followed_by(start, digit), slip.at - at - 1)
-      == machine.onward(slip, at + 1, machine.moved(state, digit, at))
+    replacement.survivors_from(followed_by(start, digit), replacement.at - at - 1)
+      == machine.onward(replacement, at + 1, machine.moved(state, digit, at))
   } by {
-    survivors_go_by_state(machine, slip, followed_by(start, digit))
+    survivors_go_by_state(machine, replacement, followed_by(start, digit))
   }
 
-  any_order_of_digits(digit => machine.onward(slip, at + 1, machine.moved(state, digit, at)))
+  any_order_of_digits(digit => machine.onward(replacement, at + 1, machine.moved(state, digit, at)))
 }
 
 // How many survivors are in this state after `at` digits.
-spec fn Machine.through(self, slip: Slip, at: Int, state: Int) -> Int {
-  @beginning_count(at, state) * @onward(slip, at, state)
+spec fn Machine.through(self, replacement: Replacement, at: Int, state: Int) -> Int {
+  @beginning_count(at, state) * @onward(replacement, at, state)
 }
 
 // Adding up by digit is the same as adding up by the state that each digit leads to.
-proof fn group_by_next_state(machine: Machine, slip: Slip, digits: [Digit], at: Int, from: Int) {
+proof fn group_by_next_state(
+  machine: Machine,
+  replacement: Replacement,
+  digits: [Digit],
+  at: Int,
+  from: Int,
+) {
   require 0 <= from < machine.state_count(), 0 <= at < machine.length - 1
   decreases digits.size
   claim range_list(0, machine.state_count())
-      .sum(to => machine.ways(digits, at, from, to) * machine.onward(slip, at + 1, to))
-    == digits.sum(digit => machine.onward(slip, at + 1, machine.moved(from, digit, at)))
+      .sum(to => machine.ways(digits, at, from, to) * machine.onward(replacement, at + 1, to))
+    == digits.sum(digit => machine.onward(replacement, at + 1, machine.moved(from, digit, at)))
 
   if digits.size == 0 { return }
   rest = digits[..digits.size - 1]
-  group_by_next_state(machine, slip, rest, at, from)
+  group_by_next_state(machine, replacement, rest, at, from)
   sum_differs_at(
     range_list(0, machine.state_count()),
     machine.moved(from, digits[rest.size], at),
-    to => machine.ways(digits, at, from, to) * machine.onward(slip, at + 1, to),
-    to => machine.ways(rest, at, from, to) * machine.onward(slip, at + 1, to),
+    to => machine.ways(digits, at, from, to) * machine.onward(replacement, at + 1, to),
+    to => machine.ways(rest, at, from, to) * machine.onward(replacement, at + 1, to),
   )
 }
 
 // How many survivors go from one state to the other at index `at`.
-spec fn Machine.flow(self, slip: Slip, at: Int, from: Int, to: Int) -> Int {
-  @beginning_count(at, from) * @ways(example_order, at, from, to) * @onward(slip, at + 1, to)
+spec fn Machine.flow(self, replacement: Replacement, at: Int, from: Int, to: Int) -> Int {
+  @beginning_count(at, from) * @ways(example_order, at, from, to) * @onward(replacement, at + 1, to)
 }
 
-proof fn flows_out(machine: Machine, slip: Slip, at: Int, from: Int) {
-  require machine.fits(slip), 0 <= at < slip.at, 0 <= from < machine.state_count()
-  claim machine.through(slip, at, from)
-    == range_list(0, machine.state_count()).sum(to => machine.flow(slip, at, from, to))
+proof fn flows_out(machine: Machine, replacement: Replacement, at: Int, from: Int) {
+  require machine.fits(replacement), 0 <= at < replacement.at, 0 <= from < machine.state_count()
+  claim machine.through(replacement, at, from)
+    == range_list(0, machine.state_count()).sum(to => machine.flow(replacement, at, from, to))
 
-  group_by_next_state(machine, slip, example_order, at, from)
+  group_by_next_state(machine, replacement, example_order, at, from)
   sum_scaled(
     range_list(0, machine.state_count()),
     machine.beginning_count(at, from),
-    to => machine.ways(example_order, at, from, to) * machine.onward(slip, at + 1, to),
-    to => machine.flow(slip, at, from, to),
+    to => machine.ways(example_order, at, from, to) * machine.onward(replacement, at + 1, to),
+    to => machine.flow(replacement, at, from, to),
   )
 }
 
-proof fn flows_in(machine: Machine, slip: Slip, at: Int, to: Int) {
+proof fn flows_in(machine: Machine, replacement: Replacement, at: Int, to: Int) {
   require 0 <= at
-  claim machine.through(slip, at + 1, to)
-    == range_list(0, machine.state_count()).sum(from => machine.flow(slip, at, from, to))
+  claim machine.through(replacement, at + 1, to)
+    == range_list(0, machine.state_count()).sum(from => machine.flow(replacement, at, from, to))
 
   sum_scaled(
     range_list(0, machine.state_count()),
-    machine.onward(slip, at + 1, to),
+    machine.onward(replacement, at + 1, to),
     from => machine.beginning_count(at, from) * machine.ways(example_order, at, from, to),
-    from => machine.flow(slip, at, from, to),
+    from => machine.flow(replacement, at, from, to),
   )
 }
 
 // Every survivor passes through one state at each index, so each layer has the same total.
-proof fn layers_agree(machine: Machine, slip: Slip, at: Int) {
-  require machine.fits(slip), 0 <= at <= slip.at
+proof fn layers_agree(machine: Machine, replacement: Replacement, at: Int) {
+  require machine.fits(replacement), 0 <= at <= replacement.at
   decreases at
-  claim range_list(0, machine.state_count()).sum(state => machine.through(slip, at, state))
-    == machine.onward(slip, 0, 0)
+  claim range_list(0, machine.state_count()).sum(state => machine.through(replacement, at, state))
+    == machine.onward(replacement, 0, 0)
 
   states = range_list(0, machine.state_count())
   if at == 0 {
-    sum_differs_at(states, 0, state => machine.through(slip, 0, state), _ => 0)
+    sum_differs_at(states, 0, state => machine.through(replacement, 0, state), _ => 0)
     return
   }
 
-  layers_agree(machine, slip, at - 1)
+  layers_agree(machine, replacement, at - 1)
   prove every from in states {
-    machine.through(slip, at - 1, from) == states.sum(to => machine.flow(slip, at - 1, from, to))
+    machine.through(replacement, at - 1, from)
+      == states.sum(to => machine.flow(replacement, at - 1, from, to))
   } by {
-    flows_out(machine, slip, at - 1, from)
+    flows_out(machine, replacement, at - 1, from)
   }
 
   prove every to in states {
-    machine.through(slip, at, to) == states.sum(from => machine.flow(slip, at - 1, from, to))
+    machine.through(replacement, at, to)
+      == states.sum(from => machine.flow(replacement, at - 1, from, to))
   } by {
-    flows_in(machine, slip, at - 1, to)
+    flows_in(machine, replacement, at - 1, to)
   }
 
   sum_by_rows_or_columns(
     states,
     states,
-    (from, to) => machine.flow(slip, at - 1, from, to),
-    from => machine.through(slip, at - 1, from),
-    to => machine.through(slip, at, to),
+    (from, to) => machine.flow(replacement, at - 1, from, to),
+    from => machine.through(replacement, at - 1, from),
+    to => machine.through(replacement, at, to),
   )
 }
 
-proof fn paths_count_survivors(machine: Machine, slip: Slip) {
-  require machine.fits(slip)
-  claim slip.survivors()
-    == range_list(0, machine.state_count()).sum(state => machine.through(slip, slip.at, state))
+proof fn paths_count_survivors(machine: Machine, replacement: Replacement) {
+  require machine.fits(replacement)
+  claim replacement.survivors() == range_list(0, machine.state_count())
+    .sum(state => machine.through(replacement, replacement.at, state))
 
-  survivors_go_by_state(machine, slip, [])
-  layers_agree(machine, slip, slip.at)
+  survivors_go_by_state(machine, replacement, [])
+  layers_agree(machine, replacement, replacement.at)
 }
 
 // If there are any runs, their example is `at` digits that lead from the start to this state.
@@ -358,32 +366,32 @@ proof fn ending_grows(machine: Machine, digit: Digit, rest: [u8], at: Int, a: In
   reached_in_two(machine, b, followed_by([], digit), rest, at)
 }
 
-// The number is valid, has the meant digits, and stays valid after the slip.
-spec fn Machine.survives(self, number: [u8], slip: Slip) -> Bool {
-  end = slip.at + slip.meant.size
+// The number is valid, has the meant digits, and stays valid after the replacement.
+spec fn Machine.survives(self, number: [u8], replacement: Replacement) -> Bool {
+  end = replacement.at + replacement.meant.size
   are_digits(number)
-    and 0 <= slip.at <= end <= number.size == @length
-    and number[slip.at..end] == slip.meant
+    and 0 <= replacement.at <= end <= number.size == @length
+    and number[replacement.at..end] == replacement.meant
     and table_of(@scheme).passes(number)
-    and table_of(@scheme).passes(number[..slip.at] + slip.typed + number[end..])
+    and table_of(@scheme).passes(number[..replacement.at] + replacement.typed + number[end..])
 }
 
-proof fn example_survives(machine: Machine, slip: Slip, before: [u8], after: [u8]) {
-  spec end = slip.at + slip.meant.size
+proof fn example_survives(machine: Machine, replacement: Replacement, before: [u8], after: [u8]) {
+  spec end = replacement.at + replacement.meant.size
   spec state = machine.reached(0, before, 0)
 
-  spec a = machine.reached(state, slip.meant, slip.at)
-  spec b = machine.reached(state, slip.typed, slip.at)
+  spec a = machine.reached(state, replacement.meant, replacement.at)
+  spec b = machine.reached(state, replacement.typed, replacement.at)
 
-  require machine.fits(slip), are_digits(before), before.size == slip.at
+  require machine.fits(replacement), are_digits(before), before.size == replacement.at
   require machine.is_ending(after, end, a, b)
 
-  claim machine.survives(before + slip.meant + after, slip)
+  claim machine.survives(before + replacement.meant + after, replacement)
 
-  reached_in_two(machine, 0, before, slip.meant, 0)
-  reached_in_two(machine, 0, before, slip.typed, 0)
-  reached_in_two(machine, 0, before + slip.meant, after, 0)
-  reached_in_two(machine, 0, before + slip.typed, after, 0)
-  valid_numbers_reach_zero(machine, before + slip.meant + after)
-  valid_numbers_reach_zero(machine, before + slip.typed + after)
+  reached_in_two(machine, 0, before, replacement.meant, 0)
+  reached_in_two(machine, 0, before, replacement.typed, 0)
+  reached_in_two(machine, 0, before + replacement.meant, after, 0)
+  reached_in_two(machine, 0, before + replacement.typed, after, 0)
+  valid_numbers_reach_zero(machine, before + replacement.meant + after)
+  valid_numbers_reach_zero(machine, before + replacement.typed + after)
 }
