@@ -4,7 +4,7 @@
 None.
 
 ## Rules that must always hold
-1. If my issued number worked with the old module, it still works: the new scheme accepts it, or it's on the exception list. So long as it comes in whole, no `--width` refuses it, even one that's longer than it is.
+1. If my issued number worked with the old module, it still works: the new scheme accepts it, or it's on the exception list. So long as it comes in whole, `--width` never refuses it, even if it's shorter than the width.
 2. An exception lets in that one number and no other, not even one that's padded to it.
 3. A number is on the exception list only if it was issued, the old module accepted it and the new scheme doesn't.
 4. Apart from the bug, the changeover changes no answer: a number is cleaned as it always was, and one with no leading zero has the same check digit.
@@ -17,35 +17,44 @@ None.
 11. `--width N` accepts a number of N digits that has lost leading zeros, in two cases. One that `complete` printed may have lost any of them, so long as a digit is left. One that `exceptions` listed has to have lost them all and have two digits left, and with that list it's also shown whole.
 
 ## Other rules
-- The old module has four schemes: Luhn, modulus 11, weights 7-3-1 and Verhoeff.
-- Its bug is that it drops leading zeros before it calculates. That changes nothing in Luhn or modulus 11, but gives other check digits in 7-3-1 and Verhoeff.
-- "That exact number" is its scheme and its digits after cleaning, leading zeros included. So an exception for `0123` also covers `01-23`, but not `00123`.
+Numbers:
+- Two numbers are the same if their schemes and cleaned digits are, so an exception for `0123` also covers `01-23`. Slips and clashes are only looked for within a scheme.
 - A number needs at least one digit before its check digit, which may be a zero that `--width` added. There's no longest number.
 - `mod11` has weights 2 to 7 from the right, and writes a check value of 10 as 0, as the old module did. So it misses some substitutions.
-- A line ends with LF or CR LF, and a byte order mark at the start of a file is dropped. Input is read to its end before any line is judged.
-- Blank lines are skipped. A line with an unknown scheme, a zero byte or any other line break (a lone CR, VT, FF, NEL, U+2028 or U+2029) stops every command that reads it, `check` included, before anything is printed. Skipping it could leave an issued number off the list. The first such line is reported alone, without any lines that aren't numbers.
-- Text that the cleaning refuses isn't a number, and nor is a scheme with nothing after it. `compare` counts it as refused by both old and new, and `check` refuses it. `complete` stops at the first such line.
+- A slip may involve the check digit, and a swap is of two different digits.
+- Counts are printed with commas between the thousands, and line numbers without.
+
+Reading files:
+- A line ends with LF or CR LF. Blank lines are skipped, and so is a byte order mark at the start of a file. Input is read to its end before any line is judged.
+- A line with an unknown scheme, a zero byte or any other line break (a lone CR, VT, FF, NEL, U+2028 or U+2029) stops every command that reads it, before anything is printed. Skipping it could leave an issued number off the list. The first such line is reported alone, without any lines that aren't numbers.
+- Text that the cleaning refuses isn't a number, and nor is a scheme with nothing after it. `compare` counts it as refused by both old and new, and `check` refuses it. Among `complete`'s bodies, the first such line stops the run and is reported alone.
 - Only `exceptions` refuses a file with no numbers. The other commands take one, even as ISSUED.
-- An issued number that the old module refuses, even one of a single digit, doesn't stop `exceptions`, and gets no exception. If its table accepts it, `compare` says so, and `check` accepts it.
+- A missing or damaged exception list stops `check` and `slips`, which read it after their numbers. Without `--exceptions`, there are no exceptions.
+- An option that's given twice is refused.
+
+`compare` and `exceptions`:
+- An issued number that the old module refuses, even one of a single digit, gets no exception. If its table accepts it, `compare` says so, and `check` accepts it.
 - If only the old module accepts a number and the bug doesn't explain that, `compare` says "for an unknown reason". The number still gets an exception.
-- `check` trusts its list, so that the old schemes can be retired.
-- A missing or damaged exception list stops `check` and `slips`, and so does naming more than one. Without `--exceptions`, there are no exceptions.
-- With `--width`, a padded number is judged by its table alone, and never by the list. So with `weighted731 00123` listed and `--width 5`, `0123` is refused.
+- The list is JSON, in the order of the file.
+- No other command asks the old module's schemes, so that they can be retired.
+
+`check --width`:
+- A number that's longer than N is never cut short. A shorter one is padded, and judged by its table alone. So with `weighted731 00123` listed and `--width 5`, `0123` is refused.
 - If its table refuses the padded number, but the one that came in may have been issued, that one is checked as it is without `--width`. It may have been issued if it's listed, or if it's valid both with and without its leading zeros, so that the old module accepted it too.
 - Such a number is printed as it came, unless it's valid and its padded form is listed. Then the line shows both, and says plain "accepted".
-- `slips` has no `--width`, so what it says of `check` is about `check` without it.
-- Without `--issued`, `complete` doesn't know which bodies are already in use, so a body whose number is listed would get a second check digit.
-- Counts are printed with commas between the thousands, and line numbers without.
-- A substitution is one digit typed as another, and a swap is two different neighbors exchanged. Either may involve the check digit, and numbers with leading zeros are counted.
-- `mistakes` counts from the tables alone, without the exceptions.
-- `mistakes` needs memory in proportion to the square of the length, and time nearly in proportion to its cube. If memory runs out, it prints no counts.
-- A slip is one substitution or swap. Numbers are compared after cleaning, leading zeros included, and only within a scheme.
-- `slips` reads its file as `exceptions` does, and then its list as `check` does. It never asks the old module's schemes.
-- `slips` counts a repeated number once, at its first line, and leaves refused numbers out of the totals. It lists a number's slips by the typed number, smallest first.
+
+`mistakes`:
+- It counts numbers with leading zeros too, so the old module may refuse a pair that it prints.
+- It needs memory in proportion to the square of the length, and time nearly in proportion to its cube. If memory runs out, it prints no counts.
+
+`slips`:
+- It counts a repeated number once, at its first line, and leaves refused numbers out of the totals. It lists a number's slips by the typed number, smallest first, and the totals in the order luhn, mod11, weighted731, verhoeff.
 - A slip is "through an exception" if either of its numbers is accepted only by exception. One between two issued numbers is listed and counted from each side.
-- For `complete --issued`, every number in ISSUED is taken, even a refused one, and so is each one printed earlier in the run. One that's held back isn't.
+
+`complete`:
+- Without `--issued`, it doesn't know which bodies are already in use, so a body whose number is listed would get a second check digit.
+- With it, every number in ISSUED is taken, even a refused one, and so is each one printed earlier in the run. One that's held back isn't.
 - "Is taken" wins over "is one slip from", which names the smallest such number. Both win over "differs only by leading zeros from", which names the shortest.
-- ISSUED is read first, as `exceptions` reads it, but its messages say `issued line 4`. A bad line in BODIES is reported alone, without the bodies that were held back before it.
-- If its output can't be written, `complete --issued` says only that, and doesn't name the bodies that it held back.
-- `complete --issued` prints all its numbers before it names any body, and stops at the first message that it can't write.
-- `complete` refuses a second `--issued`. Before it reads anything, it refuses one file or stream for both of its inputs, even an empty one such as /dev/null. If standard input is a terminal, /dev/tty counts as a name for it.
+- ISSUED is read first. Every line of it that isn't a number is named, as in `issued line 4`.
+- It prints all its numbers before it names any body, and stops at the first message that it can't write. If it gives up before that, even for lost output, it names no body as held back.
+- It refuses one file or stream for both of its inputs before it reads anything, even an empty one such as /dev/null. If standard input is a terminal, /dev/tty counts as a name for it.
