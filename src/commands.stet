@@ -48,7 +48,6 @@ fn list_exceptions(file: cli.FileOrDash) -> u8 {
   accepted = entries.accepted_by_old_module(issued, inputs.numbers_in(issued, :operand))
   prove every entry in issued { entries.was_read_as_number(entry) }
   list = Exceptions.needed_for(accepted)
-  prove covers(list, issued) and has_nothing_extra(list, issued)
   print(list.to_json())
   summary = [
     "{issued.size.with_commas()} issued",
@@ -57,6 +56,8 @@ fn list_exceptions(file: cli.FileOrDash) -> u8 {
   ]
 
   io.print_error(summary.join(", "))
+
+  // The prover needs the parts of the promise one at a time.
   prove were_read_from(file, issued)
   prove io.printed() is some(printed) and list.is_saved_as(printed)
   prove covers(list, issued)
@@ -99,6 +100,8 @@ fn complete(options: CompleteOptions) -> u8 {
   print(completion.listing_of(new))
   report_held_back(messages)
   exit_code: u8 = if messages.is_empty() { 0 } else { 1 }
+
+  // The prover needs the parts of the promise one at a time.
   prove are_numbers_in(options.bodies, bodies)
   prove io.printed() == listing(new)
   prove if options.issued is some(file) { did_hold_back(completed, file, exit_code) }

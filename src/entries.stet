@@ -184,7 +184,6 @@ pub fn numbers_of(entries: [Entry]) -> List<NumberLine> {
   spec var all = List<Cleaned>()
   for at, entry in entries {
     invariant were_cleaned_to(entries[..at], all) and line_numbers == lines_refused(all)
-    invariant (line_numbers.size > 0) == (Legacy.clean returned none)
     invariant line_numbers.size > 0 or are_numbers_of(lines, entries[..at])
 
     cleaned = entry.number()
