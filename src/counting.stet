@@ -5,7 +5,7 @@
 // was meant and the one that was typed. So it counts beginnings for each state and endings for each
 // pair of states, and multiplies.
 import big { Nat }
-import ./brute_force { Replacement, chances, followed_by, misses, replacement_of, shared_endings }
+import ./brute_force { Replacement, chances, followed_by, misses, shared_endings }
 import ./mistakes { Demonstration, Kind, Mistake }
 import ./numbers { Digit, Digits, Number, Scheme, digit_at }
 import ./schemes { is_valid, table_of }
